@@ -1,0 +1,12 @@
+# Notes
+
+## Open questions about the spec
+- **How small is "a small multiple"?** SPEC.md gives no number. Here it's 5 for each byte of the buffer, and 12 for each byte of the pattern to prepare both directions. Comparing two bytes counts as one.
+- **Does the linear bound cover a loop of "find next" calls?** It's taken to cover each call, and each whole pass over all the matches. Separate calls share nothing, so each one reads its match afresh.
+
+## Rules that must always hold
+1. A search finds exactly what a byte-by-byte search would, in either direction, including matches that overlap or straddle the gap.
+2. Searching never changes my bytes or moves the gap.
+3. No contents can make a search crawl: the bytes examined stay within a small multiple of the buffer's and the pattern's lengths together.
+4. Searching needs only constant extra space, however large the buffer or the pattern.
+5. An edit changes just the bytes that I asked it to, and moving the gap changes none.
