@@ -1,0 +1,83 @@
+// Prepares a pattern for searching in one direction, by Crochemore and Perrin's two-way algorithm.
+// "Left" and "right" are as that direction sees the pattern.
+
+import ./direction { Direction }
+
+pub type Plan {
+  // Where the right part begins. The cut is critical, which means that no repetition across it is
+  // shorter than the whole pattern's period. So a mismatch in the right part rules out every window
+  // whose cut is at or before the byte that differed.
+  pub readonly cut: Int,
+
+  // How far the window moves once the right part has matched.
+  pub readonly shift: Int,
+
+  // How many bytes at the start of the window are then known to match already.
+  pub readonly overlap: Int,
+
+  // The comparisons and lookups that preparing took.
+  pub readonly examined: Int,
+}
+
+pub fn Plan.new(pattern: [u8], direction: Direction) -> Plan {
+  if pattern.is_empty() { return Plan { cut: 0, shift: 1, overlap: 0, examined: 0 } }
+
+  // Of the greatest suffixes under two opposite orders, the shorter begins at a critical cut.
+  var examined = 0
+  rising = greatest_suffix(pattern, direction, (a, b) => a < b, edit examined)
+  falling = greatest_suffix(pattern, direction, (a, b) => a > b, edit examined)
+  right = if rising.start > falling.start { rising } else { falling }
+  cut = right.start
+
+  // If the left part keeps to the right part's period, that's the whole pattern's. Otherwise the
+  // pattern's period is longer than either part, and it's enough to know that.
+  is_periodic = left_part_repeats(pattern, direction, right, edit examined)
+  shift = if is_periodic { right.period } else { max(cut, pattern.size - cut) + 1 }
+  overlap = if is_periodic { pattern.size - shift } else { 0 }
+  Plan { cut, shift, overlap, examined }
+}
+
+type Suffix { start: Int, period: Int }
+
+// Finds the suffix that sorts last, in fewer than two comparisons for each byte.
+fn greatest_suffix(
+  pattern: [u8],
+  direction: Direction,
+  is_less: fn(u8, u8) -> Bool,
+  edit examined: Int,
+) -> Suffix {
+  // The suffix at `rival` agrees with the best one so far for `agreed` bytes.
+  var start = 0, period = 1, rival = 1, agreed = 0
+  while rival + agreed < pattern.size {
+    best_byte = direction.byte(pattern, start + agreed)
+    rival_byte = direction.byte(pattern, rival + agreed)
+    examined += 1
+    if rival_byte == best_byte {
+      agreed += 1
+      if agreed == period { (rival, agreed) = (rival + period, 0) }
+    } else if is_less(rival_byte, best_byte) {
+      (rival, agreed) = (rival + agreed + 1, 0)
+      period = rival - start
+    } else {
+      (start, period, rival, agreed) = (rival, 1, rival + 1, 0)
+    }
+  }
+
+  Suffix { start, period }
+}
+
+fn left_part_repeats(
+  pattern: [u8],
+  direction: Direction,
+  right: Suffix,
+  edit examined: Int,
+) -> Bool {
+  for offset in 0..right.start {
+    examined += 1
+    if direction.byte(pattern, offset) != direction.byte(pattern, offset + right.period) {
+      return false
+    }
+  }
+
+  true
+}
