@@ -1,0 +1,58 @@
+// The two-way search. A window is a place where the pattern might lie over the text, and is named
+// by the offset of its first byte.
+
+import ../buffer { GapBuffer }
+import ./direction { Direction }
+import ./plan { Plan }
+import ./reader { Reader }
+
+// A search in progress, which yields the position of each match's first byte. It borrows the buffer
+// and the searcher, and does no more work than the next match needs.
+pub type Matches {
+  pattern: [u8],
+  plan: read Plan,
+  text: Reader,
+
+  // Every window before this one has been reported or ruled out.
+  window: Int,
+
+  // This many bytes at the start of the window are known to match. Keeping that from one match to
+  // the next is what makes a run of overlapping matches linear.
+  known: Int = 0,
+}
+
+pub fn start(buffer: GapBuffer, pattern: [u8], plan: Plan, window: Int) -> Matches {
+  Matches { pattern, plan, text: Reader(buffer, :forward), window }
+}
+
+pub Matches is Iterator {
+  fn next(edit self) -> Int? { @next_window(:forward) }
+}
+
+inline fn Matches.next_window(edit self, direction: Direction) -> Int? {
+  last_window = @text.size() - @pattern.size
+  while @window <= last_window {
+    window = @window
+    if @try_window(direction) { return window }
+  }
+
+  none
+}
+
+// Says whether the window is a match, and moves on to the next one that could be.
+inline fn Matches.try_window(edit self, direction: Direction) -> Bool {
+  cut = @plan.cut
+  size = @pattern.size
+  difference = @text.first_difference(direction, @window, @pattern, max(cut, @known), size)
+  if difference < size {
+    @window += difference - cut + 1
+    @known = 0
+    return false
+  }
+
+  is_match =
+    @known >= cut or @text.first_difference(direction, @window, @pattern, @known, cut) == cut
+  @window += @plan.shift
+  @known = @plan.overlap
+  is_match
+}

@@ -1,0 +1,92 @@
+import gapsearch { GapBuffer, Searcher }
+import random
+import ./helpers { binary_strings, plain_matches, with_gap }
+import ./samples { awkward_sample }
+
+test "matches may overlap and straddle the gap" {
+  buffer = with_gap("abababa-aba", each(0..=11), "aba")
+  searcher = Searcher("aba".bytes)
+  expect searcher.matches(buffer).list() == [0, 2, 4, 8]
+  expect searcher.find_next(buffer) == 0 and searcher.find_next(buffer, 5) == 8
+  expect searcher.find_next(buffer, 9) is none
+}
+
+test "deleted bytes aren't found" {
+  var buffer = GapBuffer("a secret b".bytes)
+  buffer.delete(2, 7)
+  expect Searcher("secret".bytes).find_next(buffer) is none
+  expect Searcher("a b".bytes).find_next(buffer) == 0
+}
+
+test "an empty pattern matches at every position" {
+  searcher = Searcher([])
+  expect searcher.matches(with_gap("abc", 1, "x")).list() == [0, 1, 2, 3]
+  expect searcher.matches(GapBuffer()).list() == [0]
+}
+
+test "a search may start outside the buffer" {
+  buffer = with_gap("abab", 1, "ab")
+  searcher = Searcher("ab".bytes)
+  expect searcher.find_next(buffer, Int.min_value()) == 0
+  expect searcher.find_next(buffer, Int.max_value()) is none
+}
+
+test "a search that has ended stays ended" {
+  buffer = with_gap("aaa", 1, "aa")
+  searcher = Searcher("aa".bytes)
+  var found = searcher.matches(buffer)
+  expect [found.next(), found.next(), found.next(), found.next()] == [0, 1, none, none]
+}
+
+test "a search leaves the bytes and the gap as they were" {
+  buffer = with_gap("abababa", 3, "ab")
+  expect Searcher("aba".bytes).matches(buffer).count() == 3
+  expect buffer.before_gap() == "aba" and buffer.after_gap() == "baba"
+}
+
+// Compares each kind of search from a cursor with the plain one's matches.
+fn check_searches(searcher: Searcher, buffer: GapBuffer, expected: [Int], cursor: Int) {
+  later = expected.filter(at => at >= cursor)
+  expect searcher.matches(buffer).list() == expected
+  expect searcher.matches(buffer, cursor).list() == later
+  expect searcher.find_next(buffer, cursor) == later.first()
+}
+
+test "every short text, pattern and gap agrees with a plain search" {
+  texts = binary_strings(8)
+  for pattern in binary_strings(5) {
+    searcher = Searcher(pattern)
+    for text in texts {
+      expected = plain_matches(text, pattern)
+      for gap in 0..=text.size {
+        check_searches(searcher, with_gap(text, gap, pattern), expected, text.size - gap)
+      }
+    }
+  }
+}
+
+test "any bytes and cursor agree with a plain search" (
+  before: List<u8>,
+  after: List<u8>,
+  pattern: List<u8>,
+  cursor: Int,
+) {
+  text = concat([before, pattern, after, pattern])
+  buffer = with_gap(text, before.size + pattern.size / 2, pattern)
+  check_searches(Searcher(pattern), buffer, plain_matches(text, pattern), cursor)
+}
+
+test "awkward samples agree with a plain search" (seed: u64) {
+  var rng = random.new(seed)
+  for _ in 0..20 {
+    sample = awkward_sample(edit rng, 1500)
+    buffer = with_gap(sample.text, sample.gap, sample.pattern)
+    cursor = rng.below(sample.text.size + 3) - 1
+    check_searches(
+      Searcher(sample.pattern),
+      buffer,
+      plain_matches(sample.text, sample.pattern),
+      cursor,
+    )
+  }
+}
