@@ -14,13 +14,14 @@ pub type GapBuffer = buffer.GapBuffer
 pub type Matches = matches.Matches
 
 // A pattern that's ready to search for. It isn't tied to a buffer, so it can be kept across edits.
-pub type Searcher { pub readonly pattern: List<u8>, forward: Plan }
+pub type Searcher { pub readonly pattern: List<u8>, forward: Plan, backward: Plan }
 
 pub fn Searcher.new(take pattern: List<u8>) -> Searcher {
   claim never allocates
 
   forward = Plan(pattern, :forward)
-  Searcher { pattern, forward }
+  backward = Plan(pattern, :backward)
+  Searcher { pattern, forward, backward }
 }
 
 // Returns the first match at or after `from`, which may be any number.
@@ -33,9 +34,26 @@ pub fn Searcher.find_next(self, text: GapBuffer, from: Int = 0) -> Int? {
   @matches(text, from).first()
 }
 
+// Returns the last match that starts before `before`, which may be any number. The match itself may
+// reach past it. To visit many matches, use `matches_backward`.
+pub fn Searcher.find_previous(self, text: GapBuffer, before: Int = Int.max_value()) -> Int? {
+  claim never allocates
+
+  @matches_backward(text, before).first()
+}
+
 // Yields each match at or after `from`, in rising order.
 pub fn Searcher.matches(self, text: GapBuffer, from: Int = 0) -> Matches {
   claim never allocates
 
   matches.start(text, @pattern, @forward, max(from, 0))
+}
+
+// Yields each match that starts before `before`, in falling order.
+pub fn Searcher.matches_backward(self, text: GapBuffer, before: Int = Int.max_value()) -> Matches {
+  claim never allocates
+
+  // The search passes over the places that are too late for a match to start.
+  place_count = max(text.size() - @pattern.size + 1, 0)
+  matches.start(text, @pattern, @backward, place_count - before.clamp(0, place_count))
 }

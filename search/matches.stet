@@ -22,15 +22,24 @@ pub type Matches {
 }
 
 pub fn start(buffer: GapBuffer, pattern: [u8], plan: Plan, window: Int) -> Matches {
-  Matches { pattern, plan, text: Reader(buffer, :forward), window }
+  Matches { pattern, plan, text: Reader(buffer, plan.direction), window }
 }
 
 pub Matches is Iterator {
-  fn next(edit self) -> Int? { @next_window(:forward) }
+  fn next(edit self) -> Int? {
+    // Naming each direction gives it its own copy of the search, with no test of it at each byte.
+    match @plan.direction {
+      :forward => @next_window(:forward)
+      :backward => @last_window() - try @next_window(:backward)
+    }
+  }
 }
 
+// This is negative if the pattern is longer than the text.
+fn Matches.last_window(self) -> Int { @text.size() - @pattern.size }
+
 inline fn Matches.next_window(edit self, direction: Direction) -> Int? {
-  last_window = @text.size() - @pattern.size
+  last_window = @last_window()
   while @window <= last_window {
     window = @window
     if @try_window(direction) { return window }

@@ -4,6 +4,8 @@
 import ./direction { Direction }
 
 pub type Plan {
+  pub readonly direction: Direction,
+
   // Where the right part begins. The cut is critical, which means that no repetition across it is
   // shorter than the whole pattern's period. So a mismatch in the right part rules out every window
   // whose cut is at or before the byte that differed.
@@ -20,7 +22,9 @@ pub type Plan {
 }
 
 pub fn Plan.new(pattern: [u8], direction: Direction) -> Plan {
-  if pattern.is_empty() { return Plan { cut: 0, shift: 1, overlap: 0, examined: 0 } }
+  if pattern.is_empty() {
+    return Plan { direction, cut: 0, shift: 1, overlap: 0, examined: 0 }
+  }
 
   // Of the greatest suffixes under two opposite orders, the shorter begins at a critical cut.
   var examined = 0
@@ -34,7 +38,7 @@ pub fn Plan.new(pattern: [u8], direction: Direction) -> Plan {
   is_periodic = left_part_repeats(pattern, direction, right, edit examined)
   shift = if is_periodic { right.period } else { max(cut, pattern.size - cut) + 1 }
   overlap = if is_periodic { pattern.size - shift } else { 0 }
-  Plan { cut, shift, overlap, examined }
+  Plan { direction, cut, shift, overlap, examined }
 }
 
 type Suffix { start: Int, period: Int }

@@ -11,6 +11,15 @@ test "matches may overlap and straddle the gap" {
   expect searcher.find_next(buffer, 9) is none
 }
 
+test "the previous match starts before the cursor, and may reach past it" {
+  buffer = with_gap("abababa-aba", each(0..=11), "aba")
+  searcher = Searcher("aba".bytes)
+  expect searcher.matches_backward(buffer).list() == [8, 4, 2, 0]
+  expect searcher.find_previous(buffer) == 8
+  expect searcher.find_previous(buffer, 5) == 4 and searcher.find_previous(buffer, 4) == 2
+  expect searcher.find_previous(buffer, 0) is none
+}
+
 test "deleted bytes aren't found" {
   var buffer = GapBuffer("a secret b".bytes)
   buffer.delete(2, 7)
@@ -21,6 +30,7 @@ test "deleted bytes aren't found" {
 test "an empty pattern matches at every position" {
   searcher = Searcher([])
   expect searcher.matches(with_gap("abc", 1, "x")).list() == [0, 1, 2, 3]
+  expect searcher.matches_backward(with_gap("abc", 1, "x")).list() == [3, 2, 1, 0]
   expect searcher.matches(GapBuffer()).list() == [0]
 }
 
@@ -29,6 +39,8 @@ test "a search may start outside the buffer" {
   searcher = Searcher("ab".bytes)
   expect searcher.find_next(buffer, Int.min_value()) == 0
   expect searcher.find_next(buffer, Int.max_value()) is none
+  expect searcher.find_previous(buffer, Int.min_value()) is none
+  expect searcher.find_previous(buffer, Int.max_value()) == 2
 }
 
 test "a search that has ended stays ended" {
@@ -41,6 +53,7 @@ test "a search that has ended stays ended" {
 test "a search leaves the bytes and the gap as they were" {
   buffer = with_gap("abababa", 3, "ab")
   expect Searcher("aba".bytes).matches(buffer).count() == 3
+  expect Searcher("aba".bytes).matches_backward(buffer).count() == 3
   expect buffer.before_gap() == "aba" and buffer.after_gap() == "baba"
 }
 
@@ -50,6 +63,11 @@ fn check_searches(searcher: Searcher, buffer: GapBuffer, expected: [Int], cursor
   expect searcher.matches(buffer).list() == expected
   expect searcher.matches(buffer, cursor).list() == later
   expect searcher.find_next(buffer, cursor) == later.first()
+
+  earlier = expected.filter(at => at < cursor).reversed()
+  expect searcher.matches_backward(buffer).list() == expected.reversed()
+  expect searcher.matches_backward(buffer, cursor).list() == earlier
+  expect searcher.find_previous(buffer, cursor) == earlier.first()
 }
 
 test "every short text, pattern and gap agrees with a plain search" {
