@@ -24,6 +24,9 @@ pub fn Searcher.new(take pattern: List<u8>) -> Searcher {
   Searcher { pattern, forward, backward }
 }
 
+// The comparisons and lookups of the pattern's bytes that preparing both directions took.
+pub fn Searcher.examined(self) -> Int { @forward.examined + @backward.examined }
+
 // Returns the first match at or after `from`, which may be any number.
 //
 // To visit many matches, use `matches`. Each call of this reads its match afresh, so a loop of them

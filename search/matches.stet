@@ -35,6 +35,9 @@ pub Matches is Iterator {
   }
 }
 
+// The bytes of the buffer that this search has looked at so far, counting a byte again each time.
+pub fn Matches.examined(self) -> Int { @text.examined }
+
 // This is negative if the pattern is longer than the text.
 fn Matches.last_window(self) -> Int { @text.size() - @pattern.size }
 

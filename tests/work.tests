@@ -1,0 +1,77 @@
+// Tests how many bytes a search examines. The limits are the ones that README.md promises.
+
+import gapsearch { GapBuffer, Searcher }
+import random
+import ./helpers { binary_strings, with_gap }
+import ./samples { awkward_sample, fibonacci_word }
+
+const per_text_byte = 5
+const per_pattern_byte = 12
+
+// Runs a whole pass in each direction, and returns the larger count.
+fn examined_by_pass(searcher: Searcher, buffer: GapBuffer) -> Int {
+  var forward = searcher.matches(buffer), backward = searcher.matches_backward(buffer)
+  while forward.next() is not none {}
+  while backward.next() is not none {}
+  max(forward.examined(), backward.examined())
+}
+
+fn check_linear(searcher: Searcher, buffer: GapBuffer) {
+  expect searcher.examined() <= per_pattern_byte * searcher.pattern.size
+  expect examined_by_pass(searcher, buffer) <= per_text_byte * buffer.size()
+}
+
+test "every short search is linear" {
+  buffers = binary_strings(10).map(text => with_gap(text, text.size / 2, [0]))
+  for pattern in binary_strings(6) {
+    searcher = Searcher(pattern)
+    for buffer in buffers { check_linear(searcher, buffer) }
+  }
+}
+
+test "awkward samples are linear" (seed: u64) {
+  var rng = random.new(seed)
+  for _ in 0..20 {
+    sample = awkward_sample(edit rng, 4000)
+    check_linear(Searcher(sample.pattern), with_gap(sample.text, sample.gap, sample.pattern))
+  }
+}
+
+test "a repeating pattern with one flaw is linear, wherever the flaw is" {
+  unit = each("a", "ab", "aab", "abcdefghi").bytes
+  size = each(1, 2, 3, 9, 17, 70, 1000)
+  text = unit.repeat(20_000 / unit.size)
+  buffer = with_gap(text, 10_001, unit)
+  for flaw in [0, size / 3, size / 2, size - 1] {
+    for byte in "abz".bytes {
+      var pattern = text[..size].list()
+      pattern[flaw] = byte
+      check_linear(Searcher(pattern), buffer)
+    }
+  }
+}
+
+test "runs that each end just short of a match are linear" {
+  size = each(2, 3, 10, 100, 1000)
+  text = concat(["a".repeat(size - 1), "b"]).repeat(20_000 / size)
+  check_linear(Searcher("a".repeat(size).bytes), with_gap(text, 10_001, "a"))
+}
+
+test "a Fibonacci word is linear" {
+  text = fibonacci_word(20_000)
+  check_linear(Searcher(text[..each(5, 54, 55, 986, 987)]), with_gap(text, 10_001, [0]))
+}
+
+test "overlapping matches read each byte about once" {
+  buffer = with_gap(List.filled(20_000, u8(0)), 10_001, [0])
+  expect 20_000 <= examined_by_pass(Searcher(List.filled(1000, u8(0))), buffer) <= 21_000
+}
+
+test "a search for one match doesn't read far past it" {
+  buffer = with_gap("a needle in hay ".repeat(2000), 16_005, "needle")
+  searcher = Searcher("needle".bytes)
+  var forward = searcher.matches(buffer, 16_000)
+  var backward = searcher.matches_backward(buffer, 16_000)
+  expect forward.next() == 16_002 and 6 <= forward.examined() <= 200
+  expect backward.next() == 15_986 and 6 <= backward.examined() <= 200
+}
