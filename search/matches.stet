@@ -44,11 +44,22 @@ fn Matches.last_window(self) -> Int { @text.size() - @pattern.size }
 inline fn Matches.next_window(edit self, direction: Direction) -> Int? {
   last_window = @last_window()
   while @window <= last_window {
+    // Skipping forgets what's known, and reading that again could take quadratic time. So the
+    // search only skips when it knows nothing.
+    if @known == 0 and not @pattern.is_empty() and @skip(direction) { continue }
+
     window = @window
     if @try_window(direction) { return window }
   }
 
   none
+}
+
+// Moves past windows that a quick look rules out. Returns false if this one has to be tried.
+inline fn Matches.skip(edit self, direction: Direction) -> Bool {
+  distance = @plan.skips[@text.byte(direction, @window + @pattern.size - 1)]
+  @window += distance
+  distance > 0
 }
 
 // Says whether the window is a match, and moves on to the next one that could be.

@@ -17,13 +17,17 @@ pub type Plan {
   // How many bytes at the start of the window are then known to match already.
   pub readonly overlap: Int,
 
+  // The bad-byte table: how far a window that ends with each byte can move without passing a match.
+  // It's 0 only for the pattern's own last byte.
+  pub readonly skips: [Int; 256],
+
   // The comparisons and lookups that preparing took.
   pub readonly examined: Int,
 }
 
 pub fn Plan.new(pattern: [u8], direction: Direction) -> Plan {
   if pattern.is_empty() {
-    return Plan { direction, cut: 0, shift: 1, overlap: 0, examined: 0 }
+    return Plan { direction, cut: 0, shift: 1, overlap: 0, skips: [0; 256], examined: 0 }
   }
 
   // Of the greatest suffixes under two opposite orders, the shorter begins at a critical cut.
@@ -38,7 +42,19 @@ pub fn Plan.new(pattern: [u8], direction: Direction) -> Plan {
   is_periodic = left_part_repeats(pattern, direction, right, edit examined)
   shift = if is_periodic { right.period } else { max(cut, pattern.size - cut) + 1 }
   overlap = if is_periodic { pattern.size - shift } else { 0 }
-  Plan { direction, cut, shift, overlap, examined }
+
+  skips = bad_byte_table(pattern, direction, edit examined)
+  Plan { direction, cut, shift, overlap, skips, examined }
+}
+
+fn bad_byte_table(pattern: [u8], direction: Direction, edit examined: Int) -> [Int; 256] {
+  var skips = [pattern.size; 256]
+  for offset in 0..pattern.size {
+    skips[direction.byte(pattern, offset)] = pattern.size - 1 - offset
+  }
+
+  examined += pattern.size
+  skips
 }
 
 type Suffix { start: Int, period: Int }

@@ -32,6 +32,10 @@ fn check_plan(pattern: [u8], direction: Direction) {
     expect 2 * plan.shift > seen.size
   }
 
+  for byte in seen + [0xfe] {
+    expect plan.skips[byte] == (seen.reversed().find(byte) else seen.size)
+  }
+
   expect plan.examined <= 6 * seen.size
 }
 

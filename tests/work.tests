@@ -75,3 +75,8 @@ test "a search for one match doesn't read far past it" {
   expect forward.next() == 16_002 and 6 <= forward.examined() <= 200
   expect backward.next() == 15_986 and 6 <= backward.examined() <= 200
 }
+
+test "bytes that a long pattern lacks are mostly skipped" {
+  buffer = with_gap(List.filled(100_000, u8(0)), 50_001, [1])
+  expect examined_by_pass(Searcher("0123456789".repeat(100).bytes), buffer) <= 100
+}
