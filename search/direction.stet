@@ -10,3 +10,19 @@ pub inline fn Direction.byte(self, bytes: [u8], offset: Int) -> u8 {
     :backward => bytes[bytes.size - 1 - offset]
   }
 }
+
+// The eight bytes from an offset on, with the first that the search meets in the lowest bits.
+pub inline fn Direction.word(self, bytes: [u8], offset: Int) -> u64 {
+  match self {
+    :forward => bytes.load_le64(offset)
+    :backward => bytes.load_be64(bytes.size - 8 - offset)
+  }
+}
+
+// The bytes from an offset on.
+pub inline fn Direction.rest(self, bytes: [u8], offset: Int) -> [u8] {
+  match self {
+    :forward => bytes[offset..]
+    :backward => bytes[..bytes.size - offset]
+  }
+}

@@ -7,6 +7,8 @@
 import ../buffer { GapBuffer }
 import ./direction { Direction }
 
+const word_size = 8
+
 // `near` is the side of the gap that the search comes to first.
 pub type Reader { near: [u8], far: [u8], pub readonly examined: Int = 0 }
 
@@ -38,9 +40,59 @@ pub inline fn Reader.first_difference(
   start: Int,
   end: Int,
 ) -> Int {
-  for offset in start..end {
+  // A word can reach past the difference. So words only begin once a word's worth has matched,
+  // which keeps the bytes read within twice the bytes that matched.
+  head_end = min(start + word_size, end)
+  for offset in start..head_end {
     if @byte(direction, window + offset) != direction.byte(pattern, offset) { return offset }
   }
 
-  end
+  // This runs once for each side of the gap that the rest lies on.
+  var offset = head_end
+  while offset < end {
+    run = @run(direction, window + offset)
+    limit = min(run.size, end - offset)
+    agreed = @count_agreeing(direction, run, direction.rest(pattern, offset), limit)
+    offset += agreed
+    if agreed < limit { break }
+  }
+
+  offset
+}
+
+// The text from an offset up to the gap, or up to the end if it's past the gap.
+inline fn Reader.run(self, direction: Direction, offset: Int) -> [u8] {
+  if offset < @near.size {
+    direction.rest(@near, offset)
+  } else {
+    direction.rest(@far, offset - @near.size)
+  }
+}
+
+inline fn Reader.count_agreeing(
+  edit self,
+  direction: Direction,
+  run: [u8],
+  pattern: [u8],
+  limit: Int,
+) -> Int {
+  require 0 <= limit <= run.size, limit <= pattern.size
+
+  var agreed = 0
+  while agreed + word_size <= limit {
+    difference = direction.word(run, agreed) ^ direction.word(pattern, agreed)
+    if difference != 0 {
+      @examined += agreed + word_size
+      return agreed + difference.trailing_zeros() / 8
+    }
+
+    agreed += word_size
+  }
+
+  while agreed < limit and direction.byte(run, agreed) == direction.byte(pattern, agreed) {
+    agreed += 1
+  }
+
+  @examined += min(agreed + 1, limit)
+  agreed
 }
