@@ -5,6 +5,13 @@ import ../buffer { GapBuffer }
 import ./direction { Direction }
 import ./plan { Plan }
 import ./reader { Reader }
+import ./sieve { Block, block_size }
+
+// The sieve passes this many windows in about the time of one jump by the bad-byte table.
+const long_skip = 256
+
+// After sifting this many windows, the search tries the table again, in case the text has changed.
+const max_stretch = 16_384
 
 // A search in progress, which yields the position of each match's first byte. It borrows the buffer
 // and the searcher, and does no more work than the next match needs.
@@ -19,6 +26,10 @@ pub type Matches {
   // This many bytes at the start of the window are known to match. Keeping that from one match to
   // the next is what makes a run of overlapping matches linear.
   known: Int = 0,
+
+  // The last block that was sifted. It's kept so that no window is sifted twice, however many
+  // candidates there are.
+  sifted: Block = Block { end: 0, candidates: 0 },
 }
 
 pub fn start(buffer: GapBuffer, pattern: [u8], plan: Plan, window: Int) -> Matches {
@@ -57,9 +68,30 @@ inline fn Matches.next_window(edit self, direction: Direction) -> Int? {
 
 // Moves past windows that a quick look rules out. Returns false if this one has to be tried.
 inline fn Matches.skip(edit self, direction: Direction) -> Bool {
+  if @window < @sifted.end {
+    ahead = @sifted.candidates >> (@window - (@sifted.end - block_size))
+    if ahead == 0 {
+      @window = @sifted.end
+      return true
+    }
+
+    @window += ahead.trailing_zeros()
+  }
+
   distance = @plan.skips[@text.byte(direction, @window + @pattern.size - 1)]
+  if @window >= @sifted.end and distance < long_skip and @sift(direction) { return true }
   @window += distance
   distance > 0
+}
+
+// Moves to the next block that has a candidate, if one is near. Returns false if nothing was
+// sifted.
+inline fn Matches.sift(edit self, direction: Direction) -> Bool {
+  probes = @plan.probes else return false
+  limit = min(@last_window() + 1 - @window, max_stretch)
+  @sifted = @text.sift(direction, @window, probes, limit) else return false
+  @window = @sifted.end - block_size
+  true
 }
 
 // Says whether the window is a match, and moves on to the next one that could be.

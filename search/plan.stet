@@ -2,6 +2,7 @@
 // "Left" and "right" are as that direction sees the pattern.
 
 import ./direction { Direction }
+import ./sieve { Probe }
 
 pub type Plan {
   pub readonly direction: Direction,
@@ -21,13 +22,24 @@ pub type Plan {
   // It's 0 only for the pattern's own last byte.
   pub readonly skips: [Int; 256],
 
+  // The two bytes that the sieve tests. An empty pattern has none.
+  pub readonly probes: [Probe; 2]?,
+
   // The comparisons and lookups that preparing took.
   pub readonly examined: Int,
 }
 
 pub fn Plan.new(pattern: [u8], direction: Direction) -> Plan {
   if pattern.is_empty() {
-    return Plan { direction, cut: 0, shift: 1, overlap: 0, skips: [0; 256], examined: 0 }
+    return Plan {
+      direction,
+      cut: 0,
+      shift: 1,
+      overlap: 0,
+      skips: [0; 256],
+      probes: none,
+      examined: 0,
+    }
   }
 
   // Of the greatest suffixes under two opposite orders, the shorter begins at a critical cut.
@@ -43,19 +55,45 @@ pub fn Plan.new(pattern: [u8], direction: Direction) -> Plan {
   shift = if is_periodic { right.period } else { max(cut, pattern.size - cut) + 1 }
   overlap = if is_periodic { pattern.size - shift } else { 0 }
 
-  skips = bad_byte_table(pattern, direction, edit examined)
-  Plan { direction, cut, shift, overlap, skips, examined }
-}
-
-fn bad_byte_table(pattern: [u8], direction: Direction, edit examined: Int) -> [Int; 256] {
-  var skips = [pattern.size; 256]
+  var skips = [pattern.size; 256], counts = [0; 256]
   for offset in 0..pattern.size {
-    skips[direction.byte(pattern, offset)] = pattern.size - 1 - offset
+    byte = direction.byte(pattern, offset)
+    examined += 1
+    skips[byte] = pattern.size - 1 - offset
+    counts[byte] += 1
   }
 
-  examined += pattern.size
-  skips
+  probes = choose_probes(pattern.size, skips, counts)
+  Plan { direction, cut, shift, overlap, skips, probes, examined }
 }
+
+// Any choice finds the same matches. The sieve is fastest if few windows pass, so this takes two
+// different values where it can, since no run of one byte has both.
+fn choose_probes(size: Int, skips: [Int; 256], counts: [Int; 256]) -> [Probe; 2] {
+  rarest = rarest_byte(counts, none) else panic("the pattern isn't empty")
+  first = Probe { offset: size - 1 - skips[rarest], byte: rarest }
+  other = rarest_byte(counts, rarest) else return [first, Probe { offset: 0, byte: rarest }]
+  [first, Probe { offset: size - 1 - skips[other], byte: other }]
+}
+
+// Guesses which of the pattern's bytes the text has least of.
+fn rarest_byte(counts: [Int; 256], excluded: u8?) -> u8? {
+  var rarest: u8? = none
+  for value, count in counts {
+    byte = u8(value)
+    if count == 0 or byte == excluded { continue }
+    if rarest is some(best) and (is_filler(best), counts[best]) <= (is_filler(byte), count) {
+      continue
+    }
+
+    rarest = byte
+  }
+
+  rarest
+}
+
+// Unused space on a disk or a flash chip is full of these.
+fn is_filler(byte: u8) -> Bool { byte is 0x00 | 0xff }
 
 type Suffix { start: Int, period: Int }
 

@@ -6,6 +6,7 @@
 
 import ../buffer { GapBuffer }
 import ./direction { Direction }
+import ./sieve { Block, Probe }
 
 const word_size = 8
 
@@ -58,6 +59,26 @@ pub inline fn Reader.first_difference(
   }
 
   offset
+}
+
+// Sifts at most `limit` windows from this one on, and stops after the first block with a candidate.
+// Returns none if there's no room for a block, because of the limit or because a probe would cross
+// the gap.
+pub inline fn Reader.sift(
+  edit self,
+  direction: Direction,
+  window: Int,
+  probes: [Probe; 2],
+  limit: Int,
+) -> Block? {
+  run_a = @run(direction, window + probes[0].offset)
+  run_b = @run(direction, window + probes[1].offset)
+  count = min(limit, min(run_a.size, run_b.size))
+  if count < sieve.block_size { return none }
+
+  block = sieve.sift(direction, run_a, probes[0].byte, run_b, probes[1].byte, count)
+  @examined += 2 * block.end
+  Block { ..block, end: window + block.end }
 }
 
 // The text from an offset up to the gap, or up to the end if it's past the gap.

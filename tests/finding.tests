@@ -108,3 +108,24 @@ test "awkward samples agree with a plain search" (seed: u64) {
     )
   }
 }
+
+test "a lone match is found at each place around the gap and the ends" {
+  pattern = each("x", "xy", "x.....y", "{"x".repeat(70)}y").bytes
+  for at in 0..=400 - pattern.size {
+    var text = List.filled(400, u8('.'))
+    text[at..at + pattern.size].copy_from(pattern)
+    check_searches(Searcher(pattern), with_gap(text, 200, pattern), [at], at)
+  }
+}
+
+test "large awkward samples agree with a plain search" (seed: u64) {
+  var rng = random.new(seed)
+  sample = awkward_sample(edit rng, 50_000)
+  buffer = with_gap(sample.text, sample.gap, sample.pattern)
+  check_searches(
+    Searcher(sample.pattern),
+    buffer,
+    plain_matches(sample.text, sample.pattern),
+    sample.gap,
+  )
+}
