@@ -57,7 +57,16 @@ inline fn Matches.next_window(edit self, direction: Direction) -> Int? {
   while @window <= last_window {
     // Skipping forgets what's known, and reading that again could take quadratic time. So the
     // search only skips when it knows nothing.
-    if @known == 0 and not @pattern.is_empty() and @skip(direction) { continue }
+    if @known == 0 and not @pattern.is_empty() {
+      if @window < @sifted.end {
+        if not @move_to_candidate() { continue }
+
+        // The two probes are the whole of a pattern this short, so a candidate is a match.
+        if @pattern.size <= 2 { return replace(edit @window, @window + 1) }
+      }
+
+      if @skip(direction) { continue }
+    }
 
     window = @window
     if @try_window(direction) { return window }
@@ -66,18 +75,15 @@ inline fn Matches.next_window(edit self, direction: Direction) -> Int? {
   none
 }
 
-// Moves past windows that a quick look rules out. Returns false if this one has to be tried.
+// Moves to the first candidate that's left in the sifted block, or else past it and returns false.
+inline fn Matches.move_to_candidate(edit self) -> Bool {
+  ahead = @sifted.candidates >> (@window - (@sifted.end - block_size))
+  @window = if ahead == 0 { @sifted.end } else { @window + ahead.trailing_zeros() }
+  ahead != 0
+}
+
+// Moves on by the bad-byte table or the sieve. Returns false if this window has to be tried.
 inline fn Matches.skip(edit self, direction: Direction) -> Bool {
-  if @window < @sifted.end {
-    ahead = @sifted.candidates >> (@window - (@sifted.end - block_size))
-    if ahead == 0 {
-      @window = @sifted.end
-      return true
-    }
-
-    @window += ahead.trailing_zeros()
-  }
-
   distance = @plan.skips[@text.byte(direction, @window + @pattern.size - 1)]
   if @window >= @sifted.end and distance < long_skip and @sift(direction) { return true }
   @window += distance

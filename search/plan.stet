@@ -22,7 +22,8 @@ pub type Plan {
   // It's 0 only for the pattern's own last byte.
   pub readonly skips: [Int; 256],
 
-  // The two bytes that the sieve tests. An empty pattern has none.
+  // The two bytes that the sieve tests. Their offsets differ unless the pattern has only one byte,
+  // and an empty pattern has none.
   pub readonly probes: [Probe; 2]?,
 
   // The comparisons and lookups that preparing took.

@@ -40,6 +40,7 @@ fn check_plan(pattern: [u8], direction: Direction) {
   (a, b) = (probes[0], probes[1])
   expect seen[a.offset] == a.byte and seen[b.offset] == b.byte
   expect (a.byte == b.byte) == (period == 1)
+  expect (a.offset == b.offset) == (seen.size == 1)
 
   expect plan.examined <= 6 * seen.size
 }

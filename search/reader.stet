@@ -4,6 +4,7 @@
 // The methods are told the direction, and are inlined, so that each direction gets its own code.
 // It has to be the direction that the reader was made for.
 
+import hint
 import ../buffer { GapBuffer }
 import ./direction { Direction }
 import ./sieve { Block, Probe }
@@ -48,12 +49,35 @@ pub inline fn Reader.first_difference(
     if @byte(direction, window + offset) != direction.byte(pattern, offset) { return offset }
   }
 
+  if head_end == end {
+    end
+  } else {
+    @first_distant_difference(direction, window, pattern, head_end, end)
+  }
+}
+
+// This stays out of line, since most windows never need it and would only pay for its registers.
+fn Reader.first_distant_difference(
+  edit self,
+  direction: Direction,
+  window: Int,
+  pattern: [u8],
+  start: Int,
+  end: Int,
+) -> Int {
+  hint.no_inline()
+
   // This runs once for each side of the gap that the rest lies on.
-  var offset = head_end
+  var offset = start
   while offset < end {
     run = @run(direction, window + offset)
     limit = min(run.size, end - offset)
-    agreed = @count_agreeing(direction, run, direction.rest(pattern, offset), limit)
+    rest = direction.rest(pattern, offset)
+    agreed = match direction {
+      :forward => @count_agreeing(:forward, run, rest, limit)
+      :backward => @count_agreeing(:backward, run, rest, limit)
+    }
+
     offset += agreed
     if agreed < limit { break }
   }
