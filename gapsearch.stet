@@ -18,6 +18,7 @@ pub type Searcher { pub readonly pattern: List<u8>, forward: Plan, backward: Pla
 
 pub fn Searcher.new(take pattern: List<u8>) -> Searcher {
   claim never allocates
+  claim terminates
 
   forward = Plan(pattern, :forward)
   backward = Plan(pattern, :backward)

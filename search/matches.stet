@@ -38,6 +38,9 @@ pub fn start(buffer: GapBuffer, pattern: [u8], plan: Plan, window: Int) -> Match
 
 pub Matches is Iterator {
   fn next(edit self) -> Int? {
+    claim never allocates
+    claim terminates
+
     // Naming each direction gives it its own copy of the search, with no test of it at each byte.
     match @plan.direction {
       :forward => @next_window(:forward)
@@ -55,6 +58,9 @@ fn Matches.last_window(self) -> Int { @text.size() - @pattern.size }
 inline fn Matches.next_window(edit self, direction: Direction) -> Int? {
   last_window = @last_window()
   while @window <= last_window {
+    // A pass either moves the window, or sifts a block that includes it.
+    decreases (last_window + 1 - @window, if @window < @sifted.end { 0 } else { 1 })
+
     // Skipping forgets what's known, and reading that again could take quadratic time. So the
     // search only skips when it knows nothing.
     if @known == 0 and not @pattern.is_empty() {

@@ -20,7 +20,7 @@ pub type Plan {
 
   // The bad-byte table: how far a window that ends with each byte can move without passing a match.
   // It's 0 only for the pattern's own last byte.
-  pub readonly skips: [Int; 256],
+  pub readonly skips: [Size; 256],
 
   // The two bytes that the sieve tests. Their offsets differ unless the pattern has only one byte,
   // and an empty pattern has none.
@@ -28,7 +28,7 @@ pub type Plan {
 
   // The comparisons and lookups that preparing took.
   pub readonly examined: Int,
-}
+} where shift > 0
 
 pub fn Plan.new(pattern: [u8], direction: Direction) -> Plan {
   if pattern.is_empty() {
@@ -56,7 +56,7 @@ pub fn Plan.new(pattern: [u8], direction: Direction) -> Plan {
   shift = if is_periodic { right.period } else { max(cut, pattern.size - cut) + 1 }
   overlap = if is_periodic { pattern.size - shift } else { 0 }
 
-  var skips = [pattern.size; 256], counts = [0; 256]
+  var skips: [Size; 256] = [pattern.size; 256], counts = [0; 256]
   for offset in 0..pattern.size {
     byte = direction.byte(pattern, offset)
     examined += 1
@@ -70,7 +70,7 @@ pub fn Plan.new(pattern: [u8], direction: Direction) -> Plan {
 
 // Any choice finds the same matches. The sieve is fastest if few windows pass, so this takes two
 // different values where it can, since no run of one byte has both.
-fn choose_probes(size: Int, skips: [Int; 256], counts: [Int; 256]) -> [Probe; 2] {
+fn choose_probes(size: Int, skips: [Size; 256], counts: [Int; 256]) -> [Probe; 2] {
   rarest = rarest_byte(counts, none) else panic("the pattern isn't empty")
   first = Probe { offset: size - 1 - skips[rarest], byte: rarest }
   other = rarest_byte(counts, rarest) else return [first, Probe { offset: 0, byte: rarest }]
@@ -108,6 +108,9 @@ fn greatest_suffix(
   // The suffix at `rival` agrees with the best one so far for `agreed` bytes.
   var start = 0, period = 1, rival = 1, agreed = 0
   while rival + agreed < pattern.size {
+    invariant 0 <= start < rival and 0 <= agreed < period <= rival - start
+    decreases (pattern.size - start, pattern.size - rival - agreed)
+
     best_byte = direction.byte(pattern, start + agreed)
     rival_byte = direction.byte(pattern, rival + agreed)
     examined += 1

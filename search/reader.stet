@@ -65,11 +65,16 @@ fn Reader.first_distant_difference(
   start: Int,
   end: Int,
 ) -> Int {
+  require window + end <= @size()
+
   hint.no_inline()
 
   // This runs once for each side of the gap that the rest lies on.
   var offset = start
   while offset < end {
+    invariant window + end <= @size()
+    decreases end - offset
+
     run = @run(direction, window + offset)
     limit = min(run.size, end - offset)
     rest = direction.rest(pattern, offset)
@@ -107,6 +112,8 @@ pub inline fn Reader.sift(
 
 // The text from an offset up to the gap, or up to the end if it's past the gap.
 inline fn Reader.run(self, direction: Direction, offset: Int) -> [u8] {
+  claim if offset < @size() { result.size > 0 }
+
   if offset < @near.size {
     direction.rest(@near, offset)
   } else {
