@@ -42,6 +42,8 @@ pub inline fn Reader.first_difference(
   start: Int,
   end: Int,
 ) -> Int {
+  require end <= pattern.size
+
   // A word can reach past the difference. So words only begin once a word's worth has matched,
   // which keeps the bytes read within twice the bytes that matched.
   head_end = min(start + word_size, end)
