@@ -25,3 +25,13 @@ test "a difference is found at any offset, on either side of the gap" {
     }
   }
 }
+
+test "sifting counts both probes of each window, and stops at the gap" {
+  direction = each(Direction.all)
+  buffer = split_at(List.filled(400, u8(0)), 200)
+  probes = [Probe { offset: 0, byte: 1 }, Probe { offset: 5, byte: 0 }]
+  var reader = Reader(buffer, direction)
+  expect reader.sift(direction, 0, probes, 395) == Block { end: 192, candidates: 0 }
+  expect reader.sift(direction, 192, probes, 203) is none
+  expect reader.examined == 2 * 192
+}
