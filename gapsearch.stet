@@ -34,6 +34,7 @@ pub fn Searcher.examined(self) -> Int { @forward.examined + @backward.examined }
 // is slow where long matches overlap.
 pub fn Searcher.find_next(self, text: GapBuffer, from: Int = 0) -> Int? {
   claim never allocates
+  claim terminates
 
   @matches(text, from).first()
 }
@@ -42,6 +43,7 @@ pub fn Searcher.find_next(self, text: GapBuffer, from: Int = 0) -> Int? {
 // reach past it. To visit many matches, use `matches_backward`.
 pub fn Searcher.find_previous(self, text: GapBuffer, before: Int = Int.max_value()) -> Int? {
   claim never allocates
+  claim terminates
 
   @matches_backward(text, before).first()
 }
