@@ -10,3 +10,6 @@
 3. No contents can make a search crawl: the bytes examined stay within a small multiple of the buffer's and the pattern's lengths together.
 4. Searching needs only constant extra space, however large the buffer or the pattern.
 5. An edit changes just the bytes that I asked it to, and moving the gap changes none.
+
+## Other rules
+- An insert that doesn't fit in the gap grows the buffer by the inserted bytes plus an eighth of its size, or plus 64 bytes if that's more. A delete never gives memory back.
