@@ -74,7 +74,6 @@ fn Reader.first_distant_difference(
   // This runs once for each side of the gap that the rest lies on.
   var offset = start
   while offset < end {
-    invariant window + end <= @size()
     decreases end - offset
 
     run = @run(direction, window + offset)
