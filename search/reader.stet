@@ -4,7 +4,6 @@
 // The methods are told the direction, and are inlined, so that each direction gets its own code.
 // It has to be the direction that the reader was made for.
 
-import hint
 import ../buffer { GapBuffer }
 import ./direction { Direction }
 import ./sieve { Block, Probe }
@@ -58,7 +57,7 @@ pub inline fn Reader.first_difference(
   }
 }
 
-// This stays out of line, since most windows never need it and would only pay for its registers.
+// This isn't marked inline, since most windows never need it and would only pay for its registers.
 fn Reader.first_distant_difference(
   edit self,
   direction: Direction,
@@ -68,8 +67,6 @@ fn Reader.first_distant_difference(
   end: Int,
 ) -> Int {
   require window + end <= @size()
-
-  hint.no_inline()
 
   // This runs once for each side of the gap that the rest lies on.
   var offset = start
