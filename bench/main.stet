@@ -3,6 +3,7 @@
 
 import gapsearch { GapBuffer, Matches, Searcher }
 import random
+import ./contents { cycle, fibonacci_word, random_bits, zeros }
 
 const size = 100_000_000
 const max_examined = 5 * size
@@ -27,11 +28,11 @@ fn main() -> u8 {
         expected: 0,
       },
     ]),
-    run("broken runs", cycle(zeros(999) + [1]), [
+    run("broken runs", cycle(zeros(999) + [1], size), [
       Case { name: "a run that's one too long", pattern: zeros(1000), expected: 0 },
       Case { name: "a whole run", pattern: zeros(999), expected: size / 1000 },
     ]),
-    run("abab", cycle("ab"), [
+    run("abab", cycle("ab", size), [
       Case { name: "aba", pattern: "aba".bytes, expected: size / 2 - 1 },
       Case { name: "a flaw at the end", pattern: "{"ab".repeat(500)}aa".bytes, expected: 0 },
       Case {
@@ -44,9 +45,9 @@ fn main() -> u8 {
       Case { name: "its first 20 bytes", pattern: fibonacci_word(20) },
       Case { name: "its first 1,000 bytes", pattern: fibonacci_word(1000) },
     ]),
-    run("random bits", rng.bytes(size).map(byte => byte & 1), [
+    run("random bits", random_bits(edit rng, size), [
       Case { name: "3 bits", pattern: [0, 1, 1] },
-      Case { name: "32 bits", pattern: rng.bytes(32).map(byte => byte & 1) },
+      Case { name: "32 bits", pattern: random_bits(edit rng, 32) },
     ]),
     run("random bytes", rng.bytes(size), [
       Case { name: "2 bytes", pattern: [0x55, 0xaa] },
@@ -96,18 +97,4 @@ fn plain_count(text: [u8], pattern: [u8]) -> Int {
   var count = 0
   for at in 0..=text.size - pattern.size { count += Int(text[at..at + pattern.size] == pattern) }
   count
-}
-
-fn zeros(count: Size) -> List<u8> { List.filled(count, u8(0)) }
-
-fn cycle(unit: [u8]) -> List<u8> { unit.repeat(size / unit.size) }
-
-fn fibonacci_word(length: Size) -> List<u8> {
-  var word: List<u8> = [0, 1], previous_size = 1
-  while word.size < length {
-    (word, previous_size) = (concat([word, word[..previous_size]]), word.size)
-  }
-
-  word.truncate(length)
-  word
 }
