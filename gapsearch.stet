@@ -9,6 +9,7 @@ pub module
 import ./buffer
 import ./search/matches
 import ./search/plan { Plan }
+import ./search/two_way { Search }
 
 pub type GapBuffer = buffer.GapBuffer
 pub type Matches = matches.Matches
@@ -52,7 +53,7 @@ pub fn Searcher.find_previous(self, text: GapBuffer, before: Int = Int.max_value
 pub fn Searcher.matches(self, text: GapBuffer, from: Int = 0) -> Matches {
   claim never allocates
 
-  matches.start(text, @pattern, @forward, max(from, 0))
+  matches.of(Search(text, @pattern, @forward, max(from, 0)))
 }
 
 // Yields each match that starts before `before`, in falling order.
@@ -61,5 +62,5 @@ pub fn Searcher.matches_backward(self, text: GapBuffer, before: Int = Int.max_va
 
   // The search passes over the places that are too late for a match to start.
   place_count = max(text.size() - @pattern.size + 1, 0)
-  matches.start(text, @pattern, @backward, place_count - before.clamp(0, place_count))
+  matches.of(Search(text, @pattern, @backward, place_count - before.clamp(0, place_count)))
 }
