@@ -2,7 +2,12 @@
 // really mirrored. Instead the search works in offsets, which count from the end where it begins,
 // and reads through the methods here.
 
+import masks
+
 pub type Direction = forward | backward
+
+pub const word_size = 8
+pub const block_size = 64
 
 pub inline fn Direction.byte(self, bytes: [u8], offset: Int) -> u8 {
   match self {
@@ -24,5 +29,43 @@ pub inline fn Direction.rest(self, bytes: [u8], offset: Int) -> [u8] {
   match self {
     :forward => bytes[offset..]
     :backward => bytes[..bytes.size - offset]
+  }
+}
+
+// The `count` bytes from an offset on. They stay in the order that they have in memory.
+pub inline fn Direction.part(self, bytes: [u8], offset: Int, count: Int) -> [u8] {
+  match self {
+    :forward => bytes[offset..offset + count]
+    :backward => bytes[bytes.size - offset - count..bytes.size - offset]
+  }
+}
+
+// Counts the bytes that two blocks have in common before the search meets a difference.
+pub inline fn Direction.count_agreeing(self, a: [u8], b: [u8]) -> Int {
+  require a.size == block_size, b.size == block_size
+
+  differences = masks.bitmask_x64(lane => a[lane] != b[lane])
+  match self {
+    :forward => differences.trailing_zeros()
+    :backward => differences.leading_zeros()
+  }
+}
+
+// Takes a bit for each byte of two neighboring blocks, in the order that those have in memory, and
+// returns the bits for the block that begins at an offset in the first.
+pub inline fn Direction.bits_from(self, near: u64, far: u64, offset: Int) -> u64 {
+  require 0 <= offset < block_size
+
+  match self {
+    :forward => (near >> offset) | ((far <<% 1) <<% (63 - offset))
+    :backward => (near <<% offset) | ((far >> 1) >> (63 - offset))
+  }
+}
+
+// Reorders a block's bits so that the first that the search meets is the lowest.
+pub inline fn Direction.in_order(self, bits: u64) -> u64 {
+  match self {
+    :forward => bits
+    :backward => bits.reverse_bits()
   }
 }

@@ -1,8 +1,9 @@
 // Prepares a pattern for searching in one direction, by Crochemore and Perrin's two-way algorithm.
 // "Left" and "right" are as that direction sees the pattern.
 
+import ./cycle { Cycle, max_period }
 import ./direction { Direction }
-import ./sieve { Probe }
+import ./sieve { Sieve }
 
 pub type Plan {
   pub readonly direction: Direction,
@@ -18,13 +19,14 @@ pub type Plan {
   // How many bytes at the start of the window are then known to match already.
   pub readonly overlap: Int,
 
+  // This is only there if matches can overlap, a short period apart.
+  pub readonly cycle: Cycle?,
+
   // The bad-byte table: how far a window that ends with each byte can move without passing a match.
   // It's 0 only for the pattern's own last byte.
   pub readonly skips: [Size; 256],
 
-  // The two bytes that the sieve tests. Their offsets differ unless the pattern has only one byte,
-  // and an empty pattern has none.
-  pub readonly probes: [Probe; 2]?,
+  pub readonly sieve: Sieve,
 
   // The comparisons and lookups that preparing took.
   pub readonly examined: Int,
@@ -37,8 +39,9 @@ pub fn Plan.new(pattern: [u8], direction: Direction) -> Plan {
       cut: 0,
       shift: 1,
       overlap: 0,
+      cycle: none,
       skips: [0; 256],
-      probes: none,
+      sieve: Sieve(pattern, direction, 0),
       examined: 0,
     }
   }
@@ -55,46 +58,18 @@ pub fn Plan.new(pattern: [u8], direction: Direction) -> Plan {
   is_periodic = left_part_repeats(pattern, direction, right, edit examined)
   shift = if is_periodic { right.period } else { max(cut, pattern.size - cut) + 1 }
   overlap = if is_periodic { pattern.size - shift } else { 0 }
+  cycle = if overlap > 0 and shift <= max_period { Cycle(pattern, direction, shift) } else { none }
 
-  var skips: [Size; 256] = [pattern.size; 256], counts = [0; 256]
+  var skips: [Size; 256] = [pattern.size; 256]
   for offset in 0..pattern.size {
     byte = direction.byte(pattern, offset)
     examined += 1
     skips[byte] = pattern.size - 1 - offset
-    counts[byte] += 1
   }
 
-  probes = choose_probes(pattern.size, skips, counts)
-  Plan { direction, cut, shift, overlap, skips, probes, examined }
+  sieve = Sieve(pattern, direction, cut)
+  Plan { direction, cut, shift, overlap, cycle, skips, sieve, examined }
 }
-
-// Any choice finds the same matches. The sieve is fastest if few windows pass, so this takes two
-// different values where it can, since no run of one byte has both.
-fn choose_probes(size: Int, skips: [Size; 256], counts: [Int; 256]) -> [Probe; 2] {
-  rarest = rarest_byte(counts, none) else panic("the pattern isn't empty")
-  first = Probe { offset: size - 1 - skips[rarest], byte: rarest }
-  other = rarest_byte(counts, rarest) else return [first, Probe { offset: 0, byte: rarest }]
-  [first, Probe { offset: size - 1 - skips[other], byte: other }]
-}
-
-// Guesses which of the pattern's bytes the text has least of.
-fn rarest_byte(counts: [Int; 256], excluded: u8?) -> u8? {
-  var rarest: u8? = none
-  for value, count in counts {
-    byte = u8(value)
-    if count == 0 or byte == excluded { continue }
-    if rarest is some(best) and (is_filler(best), counts[best]) <= (is_filler(byte), count) {
-      continue
-    }
-
-    rarest = byte
-  }
-
-  rarest
-}
-
-// Unused space on a disk or a flash chip is full of these.
-fn is_filler(byte: u8) -> Bool { byte is 0x00 | 0xff }
 
 type Suffix { start: Int, period: Int }
 

@@ -36,12 +36,6 @@ fn check_plan(pattern: [u8], direction: Direction) {
     expect plan.skips[byte] == (seen.reversed().find(byte) else seen.size)
   }
 
-  probes = plan.probes else panic("only an empty pattern has no probes")
-  (a, b) = (probes[0], probes[1])
-  expect seen[a.offset] == a.byte and seen[b.offset] == b.byte
-  expect (a.byte == b.byte) == (period == 1)
-  expect (a.offset == b.offset) == (seen.size == 1)
-
   expect plan.examined <= 6 * seen.size
 }
 
@@ -61,9 +55,4 @@ test "so is a long one that nearly repeats" (unit: List<u8>, times: u8, last: u8
 test "each direction has its own cut" {
   expect Plan("aaab", :forward).cut == 3
   expect Plan("aaab", :backward).cut == 1
-}
-
-test "the probes are the rarest bytes that aren't filler" {
-  plan = Plan([0x00, 7, 7, 7, 5, 0xff, 6, 6], :forward)
-  expect plan.probes == [Probe { offset: 4, byte: 5 }, Probe { offset: 7, byte: 6 }]
 }

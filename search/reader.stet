@@ -5,10 +5,12 @@
 // It has to be the direction that the reader was made for.
 
 import ../buffer { GapBuffer }
-import ./direction { Direction }
-import ./sieve { Block, Probe }
+import ./cycle { Cycle }
+import ./direction { Direction, block_size, word_size }
+import ./sieve { Sieve, Sifted }
 
-const word_size = 8
+// The most that one call of `first_difference_in_bulk` reads beyond what it needs to.
+pub const max_waste = 2 * (word_size + block_size)
 
 // `near` is the side of the gap that the search comes to first.
 pub type Reader { near: [u8], far: [u8], pub readonly examined: Int = 0 }
@@ -43,22 +45,15 @@ pub inline fn Reader.first_difference(
 ) -> Int {
   require end <= pattern.size
 
-  // A word can reach past the difference. So words only begin once a word's worth has matched,
-  // which keeps the bytes read within twice the bytes that matched.
-  head_end = min(start + word_size, end)
-  for offset in start..head_end {
+  for offset in start..end {
     if @byte(direction, window + offset) != direction.byte(pattern, offset) { return offset }
   }
 
-  if head_end == end {
-    end
-  } else {
-    @first_distant_difference(direction, window, pattern, head_end, end)
-  }
+  end
 }
 
-// This isn't marked inline, since most windows never need it and would only pay for its registers.
-fn Reader.first_distant_difference(
+// Gives the same answer as `first_difference`, but reads words and blocks where it can.
+pub inline fn Reader.first_difference_in_bulk(
   edit self,
   direction: Direction,
   window: Int,
@@ -66,20 +61,20 @@ fn Reader.first_distant_difference(
   start: Int,
   end: Int,
 ) -> Int {
-  require window + end <= @size()
+  require start <= end, window + end <= @size()
 
-  // This runs once for each side of the gap that the rest lies on.
+  // This runs once for each side of the gap that the range lies on.
   var offset = start
   while offset < end {
     decreases end - offset
 
     run = @run(direction, window + offset)
     limit = min(run.size, end - offset)
-    rest = direction.rest(pattern, offset)
-    agreed = match direction {
-      :forward => @count_agreeing(:forward, run, rest, limit)
-      :backward => @count_agreeing(:backward, run, rest, limit)
-    }
+    agreed = @count_agreeing(
+      direction,
+      direction.part(run, 0, limit),
+      direction.part(pattern, offset, limit),
+    )
 
     offset += agreed
     if agreed < limit { break }
@@ -88,24 +83,36 @@ fn Reader.first_distant_difference(
   offset
 }
 
-// Sifts at most `limit` windows from this one on, and stops after the first block with a candidate.
-// Returns none if there's no room for a block, because of the limit or because a probe would cross
-// the gap.
+// Counts the bytes from an offset on that keep to a cycle, but stops short of the gap and the
+// limit.
+pub inline fn Reader.follow(
+  edit self,
+  direction: Direction,
+  offset: Int,
+  cycle: Cycle,
+  limit: Int,
+) -> Int {
+  run = @run(direction, offset)
+  cycle.follow(direction, direction.part(run, 0, min(run.size, limit)), edit @examined)
+}
+
+// Sifts at most `limit` windows from this one on. Returns false if there's no room for a block,
+// because of the limit or because the sieve would cross the gap.
 pub inline fn Reader.sift(
   edit self,
   direction: Direction,
   window: Int,
-  probes: [Probe; 2],
+  sieve: Sieve,
   limit: Int,
-) -> Block? {
-  run_a = @run(direction, window + probes[0].offset)
-  run_b = @run(direction, window + probes[1].offset)
-  count = min(limit, min(run_a.size, run_b.size))
-  if count < sieve.block_size { return none }
+  edit sifted: Sifted,
+) -> Bool {
+  run = @run(direction, window + sieve.start)
+  count = min(limit, run.size - block_size) / block_size
+  if count < 1 { return false }
 
-  block = sieve.sift(direction, run_a, probes[0].byte, run_b, probes[1].byte, count)
-  @examined += 2 * block.end
-  Block { ..block, end: window + block.end }
+  sifted.blocks = sieve.sift(direction, run, count, edit sifted.candidates, edit @examined)
+  (sifted.start, sifted.end) = (window, window + count * block_size)
+  true
 }
 
 // The text from an offset up to the gap, or up to the end if it's past the gap.
@@ -119,30 +126,52 @@ inline fn Reader.run(self, direction: Direction, offset: Int) -> [u8] {
   }
 }
 
-inline fn Reader.count_agreeing(
-  edit self,
-  direction: Direction,
-  run: [u8],
-  pattern: [u8],
-  limit: Int,
-) -> Int {
-  require 0 <= limit <= run.size, limit <= pattern.size
+inline fn Reader.count_agreeing(edit self, direction: Direction, run: [u8], pattern: [u8]) -> Int {
+  require run.size == pattern.size
 
+  size = run.size
   var agreed = 0
-  while agreed + word_size <= limit {
-    difference = direction.word(run, agreed) ^ direction.word(pattern, agreed)
-    if difference != 0 {
-      @examined += agreed + word_size
-      return agreed + difference.trailing_zeros() / 8
+  if size < word_size {
+    while agreed < size and direction.byte(run, agreed) == direction.byte(pattern, agreed) {
+      agreed += 1
     }
 
-    agreed += word_size
+    @examined += min(agreed + 1, size)
+    agreed
+  } else if size < block_size {
+    @count_by_pieces(size, word_size, at => {
+      (direction.word(run, at) ^ direction.word(pattern, at)).trailing_zeros() / 8
+    })
+  } else {
+    // Most differences come early, and a word finds those with less waste.
+    @examined += word_size
+    difference = direction.word(run, 0) ^ direction.word(pattern, 0)
+    if difference != 0 { return difference.trailing_zeros() / 8 }
+    @count_by_pieces(size, block_size, at => {
+      direction.count_agreeing(
+        direction.part(run, at, block_size),
+        direction.part(pattern, at, block_size),
+      )
+    })
   }
+}
 
-  while agreed < limit and direction.byte(run, agreed) == direction.byte(pattern, agreed) {
-    agreed += 1
+// `count_at` counts what agrees in one piece. The last piece may overlap the one before it.
+inline fn Reader.count_by_pieces(
+  edit self,
+  size: Size,
+  width: Size,
+  count_at: fn(Size) -> Int,
+) -> Int {
+  require 0 < width <= size
+
+  var at: Size = 0
+  loop {
+    decreases size - at
+
+    @examined += width
+    agreed = count_at(at)
+    if agreed < width or at + width >= size { return at + agreed }
+    at = min(at + width, size - width)
   }
-
-  @examined += min(agreed + 1, limit)
-  agreed
 }

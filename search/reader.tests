@@ -7,31 +7,33 @@ fn split_at(text: [u8], gap: Int) -> GapBuffer {
 
 test "a difference is found at any offset, on either side of the gap" {
   direction = each(Direction.all)
-  text = List.filled_by(40, i => u8(i))
-  for gap in 0..=40 {
+  size = each(34, 150)
+  text = List.filled_by(size + 6, i => u8(i))
+  for gap in 0..=text.size {
     buffer = split_at(text, gap)
-    for flaw in 2..=34 {
-      var pattern = text[3..37].list()
-      if flaw < 34 {
-        pattern[if direction is :forward { flaw } else { 33 - flaw }] ^= 0x80
+    for flaw in 2..=size {
+      var pattern = text[3..size + 3].list()
+      if flaw < size {
+        pattern[if direction is :forward { flaw } else { size - 1 - flaw }] ^= 0x80
       }
 
-      var reader = Reader(buffer, direction)
-      expect reader.first_difference(direction, 3, pattern, 2, 34) == flaw
+      var plain = Reader(buffer, direction), bulk = Reader(buffer, direction)
+      expect plain.first_difference(direction, 3, pattern, 2, size) == flaw
+      expect bulk.first_difference_in_bulk(direction, 3, pattern, 2, size) == flaw
 
-      // It has to read through the difference, and may read the rest of that word.
-      needed = min(flaw + 1, 34) - 2
-      expect needed <= reader.examined <= min(needed + 7, 2 * needed - 1)
+      needed = min(flaw + 1, size) - 2
+      expect plain.examined == needed and needed <= bulk.examined <= needed + max_waste
     }
   }
 }
 
-test "sifting counts both probes of each window, and stops at the gap" {
+test "sifting counts each block that it reads, and stops at the gap" {
   direction = each(Direction.all)
   buffer = split_at(List.filled(400, u8(0)), 200)
-  probes = [Probe { offset: 0, byte: 1 }, Probe { offset: 5, byte: 0 }]
-  var reader = Reader(buffer, direction)
-  expect reader.sift(direction, 0, probes, 395) == Block { end: 192, candidates: 0 }
-  expect reader.sift(direction, 192, probes, 203) is none
-  expect reader.examined == 2 * 192
+  sieve = Sieve([1, 0, 0], direction, 1)
+  var reader = Reader(buffer, direction), sifted = Sifted {}
+  expect reader.sift(direction, 0, sieve, 398, edit sifted)
+  expect (sifted.start, sifted.end, sifted.blocks) == (0, 128, 0)
+  expect not reader.sift(direction, 128, sieve, 270, edit sifted)
+  expect reader.examined == 192
 }

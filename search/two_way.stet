@@ -3,21 +3,28 @@
 
 import ../buffer { GapBuffer }
 import ./batch { Batch }
-import ./direction { Direction }
+import ./direction { Direction, block_size }
 import ./plan { Plan }
-import ./reader { Reader }
-import ./sieve { Block, block_size }
+import ./reader { Reader, max_waste }
+import ./sieve { Sifted, max_blocks, max_groups }
 
 // The sieve passes this many windows in about the time of one jump by the bad-byte table.
 const long_skip = 256
 
-// After sifting this many windows, the search tries the table again, in case the text has changed.
-const max_stretch = 16_384
+// A whole pass examines at most this many bytes for each byte of the text. The plain two-way
+// algorithm needs two of them, and the rest are spent on speed.
+const reads_per_byte = 5
+const plain_reads_per_byte = 2
+
+// The furthest that a search reads ahead for one batch.
+const max_reach = max_blocks * block_size
 
 pub type Search {
   pattern: [u8],
   plan: read Plan,
   text: Reader,
+
+  first_window: Size,
 
   // Every window before this one has been reported or ruled out.
   window: Int,
@@ -26,13 +33,14 @@ pub type Search {
   // the next is what makes a run of overlapping matches linear.
   known: Int = 0,
 
-  // The last block that was sifted. It's kept so that no window is sifted twice, however many
+  // The last stretch that was sifted. It's kept so that no window is sifted twice, however many
   // candidates there are.
-  sifted: Block = Block { end: 0, candidates: 0 },
+  sifted: Sifted = Sifted {},
 }
 
 pub fn Search.new(buffer: GapBuffer, pattern: [u8], plan: Plan, window: Int) -> Search {
-  Search { pattern, plan, text: Reader(buffer, plan.direction), window }
+  first_window = window.clamp(0, buffer.size())
+  Search { pattern, plan, text: Reader(buffer, plan.direction), first_window, window }
 }
 
 // Finds the next few matches. The batch is only empty if there are no more.
@@ -49,6 +57,19 @@ pub fn Search.examined(self) -> Int { @text.examined }
 // This is negative if the pattern is longer than the text.
 fn Search.last_window(self) -> Int { @text.size() - @pattern.size }
 
+// How many bytes the search can afford to examine beyond what the plain algorithm would. Each
+// shortcut asks first, so however badly they do, the plain algorithm can finish within the limit.
+inline fn Search.credit(self) -> Int {
+  // It may borrow a little from the text that's left, but never the plain algorithm's share of
+  // that.
+  spare = (reads_per_byte - plain_reads_per_byte) * (@text.size() - @window)
+  loan = min(spare, plain_reads_per_byte * @pattern.size + 2 * max_reach)
+  reads_per_byte * (@window - @first_window) + loan - @text.examined
+}
+
+// How far to read ahead. It grows as the search goes on, so a search for one near match is quick.
+inline fn Search.reach(self) -> Int { min(2 * (@window - @first_window), max_reach) }
+
 inline fn Search.next_windows(edit self, direction: Direction) -> Batch {
   last_window = @last_window()
   while @window <= last_window {
@@ -59,64 +80,91 @@ inline fn Search.next_windows(edit self, direction: Direction) -> Batch {
     // search only skips when it knows nothing.
     if @known == 0 and not @pattern.is_empty() {
       if @window < @sifted.end {
-        if not @move_to_candidate() { continue }
-
-        // The two probes are the whole of a pattern this short, so a candidate is a match.
-        if @pattern.size <= 2 {
+        (origin, bits) = @sifted.next_block(direction, @window) else {
           @window = @sifted.end
-          return Batch.of_bits(@sifted.end - block_size, @sifted.candidates)
+          continue
         }
-      }
 
-      if @skip(direction) { continue }
+        if bits == 0 or @plan.sieve.is_exact {
+          @window = origin + block_size
+          if bits == 0 { continue }
+          if @window == @sifted.end { @notice_run(bits) }
+          return Batch.of_bits(origin, bits)
+        }
+
+        @window = origin + bits.trailing_zeros()
+      } else if @skip(direction) {
+        continue
+      }
     }
 
     window = @window
-    if @try_window(direction) { return Batch.of_bits(window, 1) }
+    is_repeat = @known > 0
+    if not @try_window(direction) { continue }
+    return if is_repeat { @follow_run(direction, window) } else { Batch.of_bits(window, 1) }
   }
 
   Batch.empty()
 }
 
-// Moves to the first candidate that's left in the sifted block, or else past it and returns false.
-inline fn Search.move_to_candidate(edit self) -> Bool {
-  ahead = @sifted.candidates >> (@window - (@sifted.end - block_size))
-  @window = if ahead == 0 { @sifted.end } else { @window + ahead.trailing_zeros() }
-  ahead != 0
+// Takes the matches in the block that was just passed. If they fill it, a period apart, then a run
+// has probably begun, and following that is faster than sifting it.
+inline fn Search.notice_run(edit self, bits: u64) {
+  if @plan.cycle is none or (bits.count_ones() + 1) * @plan.shift <= block_size { return }
+  @window += @plan.shift - 1 - bits.leading_zeros()
+  @known = @plan.overlap
 }
 
-// Moves on by the bad-byte table or the sieve. Returns false if this window has to be tried.
+// Moves on by the bad-byte table, or sifts the windows ahead. Returns false if it did neither.
 inline fn Search.skip(edit self, direction: Direction) -> Bool {
+  if @credit() < 1 { return false }
   distance = @plan.skips[@text.byte(direction, @window + @pattern.size - 1)]
-  if @window >= @sifted.end and distance < long_skip and @sift(direction) { return true }
+  if distance < long_skip and @sift(direction) { return true }
   @window += distance
   distance > 0
 }
 
-// Moves to the next block that has a candidate, if one is near. Returns false if nothing was
-// sifted.
 inline fn Search.sift(edit self, direction: Direction) -> Bool {
-  probes = @plan.probes else return false
-  limit = min(@last_window() + 1 - @window, max_stretch)
-  @sifted = @text.sift(direction, @window, probes, limit) else return false
-  @window = @sifted.end - block_size
-  true
+  affordable = @credit() / max_groups - block_size
+  limit = min(max(@reach(), block_size), min(affordable, @last_window() + 1 - @window))
+  @text.sift(direction, @window, @plan.sieve, limit, edit @sifted)
 }
 
 // Says whether the window is a match, and moves on to the next one that could be.
 inline fn Search.try_window(edit self, direction: Direction) -> Bool {
   cut = @plan.cut
   size = @pattern.size
-  difference = @text.first_difference(direction, @window, @pattern, max(cut, @known), size)
+  difference = @first_difference(direction, max(cut, @known), size)
   if difference < size {
     @window += difference - cut + 1
     @known = 0
     return false
   }
 
-  is_match =
-    @known >= cut or @text.first_difference(direction, @window, @pattern, @known, cut) == cut
+  is_match = @known >= cut or @first_difference(direction, @known, cut) == cut
   @window += @plan.shift
   @known = @plan.overlap
   is_match
+}
+
+inline fn Search.first_difference(edit self, direction: Direction, start: Int, end: Int) -> Int {
+  if @credit() >= max_waste {
+    @text.first_difference_in_bulk(direction, @window, @pattern, start, end)
+  } else {
+    @text.first_difference(direction, @window, @pattern, start, end)
+  }
+}
+
+// Returns the match that was just found with those that follow it a period apart, and passes them.
+inline fn Search.follow_run(edit self, direction: Direction, first: Int) -> Batch {
+  cycle = @plan.cycle else return Batch.of_bits(first, 1)
+  period = @plan.shift
+
+  // Following reads each byte at most twice.
+  limit = min(@reach(), @credit() / 2)
+  if limit < block_size { return Batch.of_bits(first, 1) }
+  length = @text.follow(direction, first + @pattern.size, cycle, limit)
+  last = first + length - length % period
+  @window = last + period
+  Batch.of_run(first, last, period)
 }

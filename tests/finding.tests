@@ -118,6 +118,18 @@ test "a lone match is found at each place around the gap and the ends" {
   }
 }
 
+test "a run of overlapping matches ends where the repeats do" {
+  period = each(1, 2, 3, 7, 33, 64, 65)
+  repeats = List.filled_by(1400, i => u8(i % period))
+  pattern = repeats[..each(period + 1, 2 * period + 1, 150)]
+  searcher = Searcher(pattern)
+  for flaw in 900..970 {
+    var text = copy repeats
+    text[flaw] = 0xff
+    check_searches(searcher, with_gap(text, 400, pattern), plain_matches(text, pattern), 600)
+  }
+}
+
 test "large awkward samples agree with a plain search" (seed: u64) {
   var rng = random.new(seed)
   sample = awkward_sample(edit rng, 50_000)
