@@ -31,10 +31,18 @@ pub fn Cycle.new(pattern: [u8], direction: Direction, period: Int) -> Cycle {
   Cycle { block, stride: block_size - block_size % period }
 }
 
-// Counts the bytes at the start of `run` that keep repeating. It may leave out the last block.
-pub inline fn Cycle.follow(self, direction: Direction, run: [u8], edit examined: Int) -> Int {
+// Counts the bytes at the start of `run` that keep repeating, up to the last whole block within the
+// limit.
+pub inline fn Cycle.follow(
+  self,
+  direction: Direction,
+  run: [u8],
+  limit: Int,
+  edit examined: Int,
+) -> Int {
   var length: Size = 0
-  while length + block_size <= run.size {
+  while length + block_size <= min(run.size, limit) {
+    direction.prefetch_next_span(run, length)
     examined += block_size
     agreed = direction.count_agreeing(direction.part(run, length, block_size), @block)
     if agreed < block_size { return length + agreed }

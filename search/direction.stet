@@ -8,6 +8,9 @@ pub type Direction = forward | backward
 
 pub const word_size = 8
 pub const block_size = 64
+const page_size = 4096
+const span_pages = 8
+const span_size = span_pages * page_size
 
 pub inline fn Direction.byte(self, bytes: [u8], offset: Int) -> u8 {
   match self {
@@ -67,5 +70,29 @@ pub inline fn Direction.in_order(self, bits: u64) -> u64 {
   match self {
     :forward => bits
     :backward => bits.reverse_bits()
+  }
+}
+
+// Asks for a block that the search will soon reach. Call it with the offset of each block that's
+// read.
+//
+// A processor fetches from several pages at once much faster than from one. So while the search
+// reads a span of eight pages in order, this takes a block from each page of the next span in turn.
+pub inline fn Direction.prefetch_next_span(self, bytes: [u8], offset: Size) {
+  require offset <= bytes.size
+
+  // Spans are counted from the far end, which stays put when the caller slices off what it has
+  // read.
+  left: Size = bytes.size - offset
+  turn = left % span_size / block_size
+  place = turn % span_pages * page_size + turn / span_pages * block_size
+  @prefetch(bytes, bytes.size - (left - left % span_size - span_size + place))
+}
+
+// The offset may be out of range.
+pub inline fn Direction.prefetch(self, bytes: [u8], offset: Int) {
+  match self {
+    :forward => bytes.prefetch(offset)
+    :backward => bytes.prefetch(bytes.size - 1 - offset)
   }
 }

@@ -92,8 +92,7 @@ pub inline fn Reader.follow(
   cycle: Cycle,
   limit: Int,
 ) -> Int {
-  run = @run(direction, offset)
-  cycle.follow(direction, direction.part(run, 0, min(run.size, limit)), edit @examined)
+  cycle.follow(direction, @run(direction, offset), limit, edit @examined)
 }
 
 // Sifts at most `limit` windows from this one on. Returns false if there's no room for a block,

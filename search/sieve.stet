@@ -123,6 +123,7 @@ inline fn Sieve.sift_one_way(
     if @offsets[first] == 0 { break }
     examined += (count + 1) * block_size
     for block in 0..=count {
+      direction.prefetch_next_span(run, block * block_size)
       bytes = direction.part(run, block * block_size, block_size)
       for k in 0..group_size {
         planes[k][block] = masks.bitmask_x64(lane => bytes[lane] == @values[first + k])
