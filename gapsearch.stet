@@ -7,6 +7,7 @@
 pub module
 
 import ./buffer
+import ./search/grams { Grams }
 import ./search/matches
 import ./search/plan { Plan }
 import ./search/two_way { Search }
@@ -15,7 +16,7 @@ pub type GapBuffer = buffer.GapBuffer
 pub type Matches = matches.Matches
 
 // A pattern that's ready to search for. It isn't tied to a buffer, so it can be kept across edits.
-pub type Searcher { pub readonly pattern: List<u8>, forward: Plan, backward: Plan }
+pub type Searcher { pub readonly pattern: List<u8>, forward: Plan, backward: Plan, grams: Grams? }
 
 pub fn Searcher.new(take pattern: List<u8>) -> Searcher {
   claim never allocates
@@ -23,11 +24,13 @@ pub fn Searcher.new(take pattern: List<u8>) -> Searcher {
 
   forward = Plan(pattern, :forward)
   backward = Plan(pattern, :backward)
-  Searcher { pattern, forward, backward }
+  Searcher { grams: grams.of(pattern), pattern, forward, backward }
 }
 
 // The comparisons and lookups of the pattern's bytes that preparing both directions took.
-pub fn Searcher.examined(self) -> Int { @forward.examined + @backward.examined }
+pub fn Searcher.examined(self) -> Int {
+  @forward.examined + @backward.examined + if @grams is none { 0 } else { @pattern.size }
+}
 
 // Returns the first match at or after `from`, which may be any number.
 //
@@ -53,7 +56,7 @@ pub fn Searcher.find_previous(self, text: GapBuffer, before: Int = Int.max_value
 pub fn Searcher.matches(self, text: GapBuffer, from: Int = 0) -> Matches {
   claim never allocates
 
-  matches.of(Search(text, @pattern, @forward, max(from, 0)))
+  matches.of(Search(text, @pattern, @forward, @grams, max(from, 0)))
 }
 
 // Yields each match that starts before `before`, in falling order.
@@ -62,5 +65,5 @@ pub fn Searcher.matches_backward(self, text: GapBuffer, before: Int = Int.max_va
 
   // The search passes over the places that are too late for a match to start.
   place_count = max(text.size() - @pattern.size + 1, 0)
-  matches.of(Search(text, @pattern, @backward, place_count - before.clamp(0, place_count)))
+  matches.of(Search(text, @pattern, @backward, @grams, place_count - before.clamp(0, place_count)))
 }

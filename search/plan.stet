@@ -2,8 +2,11 @@
 // "Left" and "right" are as that direction sees the pattern.
 
 import ./cycle { Cycle, max_period }
-import ./direction { Direction }
+import ./direction { Direction, block_size }
 import ./sieve { Sieve }
+
+// The bad-byte table holds no longer move than this, which keeps it small.
+pub const max_skip = 0xffff
 
 pub type Plan {
   pub readonly direction: Direction,
@@ -24,7 +27,7 @@ pub type Plan {
 
   // The bad-byte table: how far a window that ends with each byte can move without passing a match.
   // It's 0 only for the pattern's own last byte.
-  pub readonly skips: [Size; 256],
+  pub readonly skips: [u16; 256],
 
   pub readonly sieve: Sieve,
 
@@ -60,14 +63,14 @@ pub fn Plan.new(pattern: [u8], direction: Direction) -> Plan {
   overlap = if is_periodic { pattern.size - shift } else { 0 }
   cycle = if overlap > 0 and shift <= max_period { Cycle(pattern, direction, shift) } else { none }
 
-  var skips: [Size; 256] = [pattern.size; 256]
-  for offset in 0..pattern.size {
-    byte = direction.byte(pattern, offset)
-    examined += 1
-    skips[byte] = pattern.size - 1 - offset
+  longest = min(pattern.size, max_skip)
+  var skips = [u16(longest); 256]
+  for distance in reverse 0..longest {
+    skips[direction.byte(pattern, pattern.size - 1 - distance)] = u16(distance)
   }
 
   sieve = Sieve(pattern, direction, cut)
+  examined += longest + min(pattern.size, block_size)  // The table and the sieve read these.
   Plan { direction, cut, shift, overlap, cycle, skips, sieve, examined }
 }
 

@@ -12,6 +12,9 @@ import ./sieve { Sieve, Sifted }
 // The most that one call of `first_difference_in_bulk` reads beyond what it needs to.
 pub const max_waste = 2 * (word_size + block_size)
 
+// While it leaps, the reader asks for the sample that is this many leaps ahead.
+const leaps_ahead = 16
+
 // `near` is the side of the gap that the search comes to first.
 pub type Reader { near: [u8], far: [u8], pub readonly examined: Int = 0 }
 
@@ -93,6 +96,32 @@ pub inline fn Reader.follow(
   limit: Int,
 ) -> Int {
   cycle.follow(direction, @run(direction, offset), limit, edit @examined)
+}
+
+// Takes a sample of `width` bytes at an offset and after each stride, for as long as `rules_out`
+// accepts them and they're short of the gap. Returns the length of those strides. `rules_out` adds
+// the bytes that it reads to its second argument.
+pub inline fn Reader.leap(
+  edit self,
+  direction: Direction,
+  offset: Int,
+  width: Size,
+  stride: Size,
+  rules_out: fn([u8], edit Int) -> Bool,
+) -> Int {
+  require stride > 0
+
+  run = @run(direction, offset)
+  lowest_byte = if direction is :forward { 0 } else { width - 1 }
+  var distance = 0, examined = 0
+  while distance + width <= run.size
+      and rules_out(direction.part(run, distance, width), edit examined) {
+    direction.prefetch(run, distance + leaps_ahead * stride + lowest_byte)
+    distance += stride
+  }
+
+  @examined += examined
+  distance
 }
 
 // Sifts at most `limit` windows from this one on. Returns false if there's no room for a block,

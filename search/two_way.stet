@@ -4,12 +4,13 @@
 import ../buffer { GapBuffer }
 import ./batch { Batch }
 import ./direction { Direction, block_size }
-import ./plan { Plan }
+import ./grams { Grams, sample_size }
+import ./plan { Plan, max_skip }
 import ./reader { Reader, max_waste }
 import ./sieve { Sifted, max_blocks, max_groups }
 
 // The sieve passes this many windows in about the time of one jump by the bad-byte table.
-const long_skip = 256
+const long_skip = 1024
 
 // A whole pass examines at most this many bytes for each byte of the text. The plain two-way
 // algorithm needs two of them, and the rest are spent on speed.
@@ -19,9 +20,14 @@ const plain_reads_per_byte = 2
 // The furthest that a search reads ahead for one batch.
 const max_reach = max_blocks * block_size
 
+// Leaps that don't get far only disturb the sieve, so the search then passes this many windows
+// first.
+const leap_pause = 8192
+
 pub type Search {
   pattern: [u8],
   plan: read Plan,
+  grams: read Grams?,
   text: Reader,
 
   first_window: Size,
@@ -33,14 +39,23 @@ pub type Search {
   // the next is what makes a run of overlapping matches linear.
   known: Int = 0,
 
+  // The search doesn't try to leap before this window.
+  next_leap: Int = 0,
+
   // The last stretch that was sifted. It's kept so that no window is sifted twice, however many
   // candidates there are.
   sifted: Sifted = Sifted {},
 }
 
-pub fn Search.new(buffer: GapBuffer, pattern: [u8], plan: Plan, window: Int) -> Search {
+pub fn Search.new(
+  buffer: GapBuffer,
+  pattern: [u8],
+  plan: Plan,
+  grams: read Grams?,
+  window: Int,
+) -> Search {
   first_window = window.clamp(0, buffer.size())
-  Search { pattern, plan, text: Reader(buffer, plan.direction), first_window, window }
+  Search { pattern, plan, grams, text: Reader(buffer, plan.direction), first_window, window }
 }
 
 // Finds the next few matches. The batch is only empty if there are no more.
@@ -115,13 +130,41 @@ inline fn Search.notice_run(edit self, bits: u64) {
   @known = @plan.overlap
 }
 
-// Moves on by the bad-byte table, or sifts the windows ahead. Returns false if it did neither.
+// Moves on without comparing, or sifts the windows ahead. Returns false if it did neither.
 inline fn Search.skip(edit self, direction: Direction) -> Bool {
   if @credit() < 1 { return false }
+  if @grams is some(grams) and @leap(direction, grams) { return true }
   distance = @plan.skips[@text.byte(direction, @window + @pattern.size - 1)]
   if distance < long_skip and @sift(direction) { return true }
   @window += distance
   distance > 0
+}
+
+// Moves a long pattern on by its length while each window ends with a byte that it lacks, or else
+// while each ends with such a gram. Even strides let the memory be fetched ahead. Says if it moved.
+inline fn Search.leap(edit self, direction: Direction, grams: Grams) -> Bool {
+  if @window < @next_leap or @credit() <= sample_size { return false }
+  from = @window
+  size = @pattern.size
+  longest = min(size, max_skip)
+  skips = @plan.skips[..]
+  @window += @text.leap(direction, @window + size - 1, 1, longest, (sample, edit examined) => {
+    examined += 1
+    skips[sample[0]] == longest
+  })
+
+  if @window > from { return true }
+  lead = size - sample_size
+  @window += @text.leap(
+    direction,
+    @window + lead,
+    sample_size,
+    lead + 1,
+    (sample, edit examined) => { grams.rule_out(sample, edit examined) },
+  )
+
+  @next_leap = @window + if @window - from < max_reach { leap_pause } else { 1 }
+  @window > from
 }
 
 inline fn Search.sift(edit self, direction: Direction) -> Bool {

@@ -130,6 +130,26 @@ test "a run of overlapping matches ends where the repeats do" {
   }
 }
 
+test "a long pattern doesn't leap over its match, wherever that is" {
+  var rng = random.new(1)
+  pattern = rng.bytes(200).map(byte => byte % 4)
+  searcher = Searcher(pattern)
+  filler: u8 = each(0, 9)  // The pattern has the first of these, and lacks the second.
+  for at in 0..=700 {
+    var text = List.filled(900, filler)
+    text[at..at + 200].copy_from(pattern)
+    check_searches(searcher, with_gap(text, at * 7 % 900, pattern), [at], at % 300)
+  }
+}
+
+test "a pattern may be longer than the bad-byte table's longest move" {
+  pattern = concat([[1], List.filled(70_000, u8(2)), [3]])
+  at = each(0, 65_534, 65_535, 65_536, 70_001, 70_002)
+  padding = List.filled(at, u8(each(0, 1, 3)))
+  buffer = with_gap(concat([padding, pattern, padding]), at / 2, [2])
+  check_searches(Searcher(pattern), buffer, [at], at)
+}
+
 test "large awkward samples agree with a plain search" (seed: u64) {
   var rng = random.new(seed)
   sample = awkward_sample(edit rng, 50_000)

@@ -80,3 +80,9 @@ test "bytes that a long pattern lacks are mostly skipped" {
   buffer = with_gap(List.filled(100_000, u8(0)), 50_001, [1])
   expect examined_by_pass(Searcher("0123456789".repeat(100).bytes), buffer) <= 100
 }
+
+test "so is most of a text that has all of a long pattern's values" {
+  var rng = random.new(1)
+  buffer = with_gap(rng.bytes(100_000).map(byte => byte & 1), 50_001, [1])
+  expect examined_by_pass(Searcher(rng.bytes(512).map(byte => byte & 1)), buffer) <= 10_000
+}
