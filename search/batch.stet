@@ -1,23 +1,17 @@
 // Several matches that were found together, so that yielding each takes only a few instructions.
+// The ranges of these types let the compiler drop the guards from the caller's loop.
 
-// This range lets the compiler drop a guard from the caller's loop.
-pub type Step = Int where -64 <= it <= 64
+import ./cycle { max_period }
+import ./sieve { max_windows }
 
-// A batch is a run, with a match at each step after `origin` up to `last`. Or else those two are
-// equal, and there's a match at `origin + step * k` for each bit k of `bits`.
-pub data Batch { origin: Int, last: Int, step: Step, bits: u64 }
+pub type Step = Int where -max_period <= it <= max_period
+pub type RunLength = Int where 0 <= it <= max_windows + 1
 
-pub fn Batch.empty() -> Batch { Batch.of_bits(0, 0) }
-
-pub fn Batch.of_run(first: Int, last: Int, step: Step) -> Batch {
-  Batch { origin: first - step, last, step, bits: 0 }
-}
-
-pub fn Batch.of_bits(origin: Int, bits: u64) -> Batch {
-  Batch { origin, last: origin, step: 1, bits }
-}
+// There's a match at `origin + step * k` for each bit k of `bits`, from the lowest up. Or else it's
+// a run of `count` matches, a step apart, that ends at `origin`.
+pub data Batch { origin: Size = 0, step: Step = 1, count: RunLength = 0, bits: u64 = 0 }
 
 // Turns each match `at` into `end - at`.
 pub fn Batch.mirrored(self, end: Int) -> Batch {
-  Batch { origin: end - @origin, last: end - @last, step: -@step, bits: @bits }
+  Batch { ..self, origin: end - @origin, step: -@step }
 }

@@ -1,12 +1,20 @@
 import masks
-import ./batch { Batch }
+import ./batch { RunLength, Step }
 import ./two_way { Search }
 
 // A search in progress, which yields the position of each match's first byte. It borrows the buffer
 // and the searcher, and reads at most a few kilobytes past the match that it yields.
-pub type Matches { search: Search, found: Batch }
+pub type Matches {
+  search: Search,
 
-pub fn of(take search: Search) -> Matches { Matches { search, found: Batch.empty() } }
+  // What's left of the last Batch. As one field, all four would be stored again at each match.
+  origin: Size = 0,
+  step: Step = 0,
+  count: RunLength = 0,
+  bits: u64 = 0,
+}
+
+pub fn of(take search: Search) -> Matches { Matches { search } }
 
 pub Matches is Iterator {
   // This is inlined in the caller's loop, which only makes a call when a batch runs out.
@@ -14,21 +22,29 @@ pub Matches is Iterator {
     claim never allocates
     claim terminates
 
-    if @found.origin == @found.last {
-      if @found.bits == 0 { @found = @search.next_batch() }
-      if @found.bits != 0 {
-        bit = masks.first_set_bit(@found.bits)
-        @found.bits = masks.clear_first_set_bit(@found.bits)
-        return @found.origin + @found.step * bit
+    if @count == 0 {
+      if @bits == 0 {
+        batch = @search.next_batch()
+        (@origin, @step, @count, @bits) = (batch.origin, batch.step, batch.count, batch.bits)
       }
 
-      if @found.origin == @found.last { return none }
+      if @bits != 0 {
+        bit = masks.first_set_bit(@bits)
+        @bits = masks.clear_first_set_bit(@bits)
+        return @origin + @step * bit
+      }
+
+      if @count == 0 { return none }
     }
 
-    @found.origin += @found.step
-    @found.origin
+    @next_in_run()
   }
 }
 
 // The bytes of the buffer that this search has looked at so far, counting a byte again each time.
 pub fn Matches.examined(self) -> Int { @search.examined() }
+
+inline fn Matches.next_in_run(edit self) -> Int {
+  @count -= 1
+  @origin - @step * @count
+}

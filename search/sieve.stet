@@ -8,6 +8,7 @@ import masks
 import ./direction { Direction, block_size }
 
 pub const max_blocks = 32
+pub const max_windows = max_blocks * block_size
 
 // One reading of the text makes this many planes.
 const group_size = 4
@@ -146,17 +147,29 @@ inline fn Sieve.sift_one_way(
     }
   }
 
-  candidates = passed
+  for block in 0..max_blocks { candidates[block] = direction.in_order(passed[block]) }
   masks.bitmask_x32(block => passed[block] != 0)
 }
 
-// Finds the first block with a candidate, from the one that holds `window` on. Returns its first
-// window, and a bit for each of its candidates that isn't before `window`, which may leave none.
-pub inline fn Sifted.next_block(self, direction: Direction, window: Int) -> (Int, u64)? {
-  passed = (window - @start) / block_size
-  ahead = @blocks >> passed
-  if ahead == 0 { return none }
-  block = passed + ahead.trailing_zeros()
-  origin = @start + block * block_size
-  (origin, direction.in_order(@candidates[block]) & (u64.max_value() <<% max(window - origin, 0)))
+// Returns the first candidate at or after a window, or `end` if there's none.
+pub inline fn Sifted.next_candidate(self, window: Int) -> Int {
+  require @start <= window < @end
+
+  offset: Size = window - @start
+  block = offset / block_size
+  nearby = @candidates[block] >> (offset % block_size)
+  if nearby != 0 { return window + nearby.trailing_zeros() }
+  later = @blocks >> block >> 1
+  if later == 0 { return @end }
+  next = block + 1 + later.trailing_zeros()
+  @start + next * block_size + @candidates[next].trailing_zeros()
+}
+
+// Removes the first block that has candidates, and returns its first window and their bits.
+pub inline fn Sifted.pop_block(edit self) -> (Size, u64) {
+  require @blocks != 0
+
+  block = @blocks.trailing_zeros()
+  @blocks &= @blocks - 1
+  (@start + block * block_size, replace(edit @candidates[block], 0))
 }

@@ -6,8 +6,7 @@ fn passing(sieve: Sieve, direction: Direction, text: [u8], count: BlockCount) ->
   run = direction.rest(text, sieve.start)
   sifted.blocks = sieve.sift(direction, run, count, edit sifted.candidates, edit examined)
   for window in 0..sifted.end {
-    (origin, bits) = sifted.next_block(direction, window) else break
-    if bits != 0 and origin + bits.trailing_zeros() == window { windows.push(window) }
+    if sifted.next_candidate(window) == window { windows.push(window) }
   }
 
   windows

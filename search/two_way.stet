@@ -7,7 +7,7 @@ import ./direction { Direction, block_size }
 import ./grams { Grams, sample_size }
 import ./plan { Plan, max_skip }
 import ./reader { Reader, max_waste }
-import ./sieve { Sifted, max_blocks, max_groups }
+import ./sieve { Sifted, max_groups, max_windows }
 
 // The sieve passes this many windows in about the time of one jump by the bad-byte table.
 const long_skip = 1024
@@ -16,9 +16,6 @@ const long_skip = 1024
 // algorithm needs two of them, and the rest are spent on speed.
 const reads_per_byte = 5
 const plain_reads_per_byte = 2
-
-// The furthest that a search reads ahead for one batch.
-const max_reach = max_blocks * block_size
 
 // Leaps that don't get far only disturb the sieve, so the search then passes this many windows
 // first.
@@ -59,11 +56,17 @@ pub fn Search.new(
 }
 
 // Finds the next few matches. The batch is only empty if there are no more.
-pub simd fn Search.next_batch(edit self) -> Batch {
+pub fn Search.next_batch(edit self) -> Batch {
+  if @window > @last_window() { return Batch {} }
+  batch = if @has_sifted_matches() { @pass_block() } else { @search_on() }
+  if @plan.direction is :forward { batch } else { batch.mirrored(@last_window()) }
+}
+
+simd fn Search.search_on(edit self) -> Batch {
   // Naming each direction gives it its own copy of the search, with no test of it at each byte.
   match @plan.direction {
     :forward => @next_windows(:forward)
-    :backward => @next_windows(:backward).mirrored(@last_window())
+    :backward => @next_windows(:backward)
   }
 }
 
@@ -78,12 +81,12 @@ inline fn Search.credit(self) -> Int {
   // It may borrow a little from the text that's left, but never the plain algorithm's share of
   // that.
   spare = (reads_per_byte - plain_reads_per_byte) * (@text.size() - @window)
-  loan = min(spare, plain_reads_per_byte * @pattern.size + 2 * max_reach)
+  loan = min(spare, plain_reads_per_byte * @pattern.size + 2 * max_windows)
   reads_per_byte * (@window - @first_window) + loan - @text.examined
 }
 
 // How far to read ahead. It grows as the search goes on, so a search for one near match is quick.
-inline fn Search.reach(self) -> Int { min(2 * (@window - @first_window), max_reach) }
+inline fn Search.reach(self) -> Int { min(2 * (@window - @first_window), max_windows) }
 
 inline fn Search.next_windows(edit self, direction: Direction) -> Batch {
   last_window = @last_window()
@@ -95,19 +98,9 @@ inline fn Search.next_windows(edit self, direction: Direction) -> Batch {
     // search only skips when it knows nothing.
     if @known == 0 and not @pattern.is_empty() {
       if @window < @sifted.end {
-        (origin, bits) = @sifted.next_block(direction, @window) else {
-          @window = @sifted.end
-          continue
-        }
-
-        if bits == 0 or @plan.sieve.is_exact {
-          @window = origin + block_size
-          if bits == 0 { continue }
-          if @window == @sifted.end { @notice_run(bits) }
-          return Batch.of_bits(origin, bits)
-        }
-
-        @window = origin + bits.trailing_zeros()
+        if @has_sifted_matches() { return @pass_block() }
+        @window = @sifted.next_candidate(@window)
+        if @window == @sifted.end { continue }
       } else if @skip(direction) {
         continue
       }
@@ -116,10 +109,24 @@ inline fn Search.next_windows(edit self, direction: Direction) -> Batch {
     window = @window
     is_repeat = @known > 0
     if not @try_window(direction) { continue }
-    return if is_repeat { @follow_run(direction, window) } else { Batch.of_bits(window, 1) }
+    return if is_repeat {
+      @follow_run(direction, window)
+    } else {
+      Batch { origin: window, count: 1 }
+    }
   }
 
-  Batch.empty()
+  Batch {}
+}
+
+inline fn Search.has_sifted_matches(self) -> Bool { @sifted.blocks != 0 and @plan.sieve.is_exact }
+
+// Returns the matches in the first block that an exact sieve has left, and passes them.
+inline fn Search.pass_block(edit self) -> Batch {
+  (origin, bits) = @sifted.pop_block()
+  @window = origin + block_size
+  if @window == @sifted.end { @notice_run(bits) }
+  Batch { origin, bits }
 }
 
 // Takes the matches in the block that was just passed. If they fill it, a period apart, then a run
@@ -163,7 +170,7 @@ inline fn Search.leap(edit self, direction: Direction, grams: Grams) -> Bool {
     (sample, edit examined) => { grams.rule_out(sample, edit examined) },
   )
 
-  @next_leap = @window + if @window - from < max_reach { leap_pause } else { 1 }
+  @next_leap = @window + if @window - from < max_windows { leap_pause } else { 1 }
   @window > from
 }
 
@@ -200,14 +207,14 @@ inline fn Search.first_difference(edit self, direction: Direction, start: Int, e
 
 // Returns the match that was just found with those that follow it a period apart, and passes them.
 inline fn Search.follow_run(edit self, direction: Direction, first: Int) -> Batch {
-  cycle = @plan.cycle else return Batch.of_bits(first, 1)
+  cycle = @plan.cycle else return Batch { origin: first, count: 1 }
   period = @plan.shift
 
   // Following reads each byte at most twice.
   limit = min(@reach(), @credit() / 2)
-  if limit < block_size { return Batch.of_bits(first, 1) }
-  length = @text.follow(direction, first + @pattern.size, cycle, limit)
-  last = first + length - length % period
+  if limit < block_size { return Batch { origin: first, count: 1 } }
+  repeats = @text.follow(direction, first + @pattern.size, cycle, limit) / period
+  last = first + repeats * period
   @window = last + period
-  Batch.of_run(first, last, period)
+  Batch { origin: last, step: period, count: repeats + 1 }
 }
