@@ -42,7 +42,7 @@ pub inline fn Cycle.follow(
 ) -> Int {
   var length: Size = 0
   while length + block_size <= min(run.size, limit) {
-    direction.prefetch_next_span(run, length)
+    direction.read_ahead(run, length)
     examined += block_size
     agreed = direction.count_agreeing(direction.part(run, length, block_size), @block)
     if agreed < block_size { return length + agreed }

@@ -8,9 +8,6 @@ pub type Direction = forward | backward
 
 pub const word_size = 8
 pub const block_size = 64
-const page_size = 4096
-const span_pages = 8
-const span_size = span_pages * page_size
 
 pub inline fn Direction.byte(self, bytes: [u8], offset: Int) -> u8 {
   match self {
@@ -73,20 +70,34 @@ pub inline fn Direction.in_order(self, bits: u64) -> u64 {
   }
 }
 
-// Asks for a block that the search will soon reach. Call it with the offset of each block that's
-// read.
-//
-// A processor fetches from several pages at once much faster than from one. So while the search
-// reads a span of eight pages in order, this takes a block from each page of the next span in turn.
-pub inline fn Direction.prefetch_next_span(self, bytes: [u8], offset: Size) {
-  require offset <= bytes.size
+const page_size = 4096
+const page_blocks = page_size / block_size
+const pages_ahead = 16
 
-  // Spans are counted from the far end, which stays put when the caller slices off what it has
+// A processor fetches from many pages at once much faster than from one. So while the search reads
+// a page, it asks for a sixteenth of each of the next sixteen, taking a block from each in turn.
+// These are the distances from each block of the page to the one that it asks for.
+const leads: [i32; page_blocks] = plan_leads()
+
+fn plan_leads() -> [i32; page_blocks] {
+  var distances = [i32(0); page_blocks]
+  for block in 0..page_blocks {
+    page = 1 + block % pages_ahead
+    share_start = (pages_ahead - page) * (page_blocks / pages_ahead)
+    wanted = page * page_blocks + share_start + block / pages_ahead
+    distances[block] = i32((wanted - block) * block_size)
+  }
+
+  distances
+}
+
+// Asks for a block that the search will soon reach. Call it with the offset of each one that's
+// read.
+pub inline fn Direction.read_ahead(self, bytes: [u8], offset: Size) {
+  // Pages are counted from the far end, which stays put when the caller slices off what it has
   // read.
-  left: Size = bytes.size - offset
-  turn = left % span_size / block_size
-  place = turn % span_pages * page_size + turn / span_pages * block_size
-  @prefetch(bytes, bytes.size - (left - left % span_size - span_size + place))
+  lead = leads[((offset - bytes.size) >> 6) & (page_blocks - 1)]
+  if bytes.size > pages_ahead * page_size { @prefetch(bytes, offset + Int(lead)) }
 }
 
 // The offset may be out of range.

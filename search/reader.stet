@@ -7,7 +7,7 @@
 import ../buffer { GapBuffer }
 import ./cycle { Cycle }
 import ./direction { Direction, block_size, word_size }
-import ./sieve { Sieve, Sifted }
+import ./sieve { Limits, Sieve, Sifted }
 
 // The most that one call of `first_difference_in_bulk` reads beyond what it needs to.
 pub const max_waste = 2 * (word_size + block_size)
@@ -124,22 +124,19 @@ pub inline fn Reader.leap(
   distance
 }
 
-// Sifts at most `limit` windows from this one on. Returns false if there's no room for a block,
-// because of the limit or because the sieve would cross the gap.
+// Sifts the windows from this one on. Returns false if there's no room for a block, because of the
+// limits or because the sieve would cross the gap.
 pub inline fn Reader.sift(
   edit self,
   direction: Direction,
   window: Int,
   sieve: Sieve,
-  limit: Int,
+  limits: Limits,
   edit sifted: Sifted,
 ) -> Bool {
   run = @run(direction, window + sieve.start)
-  count = min(limit, run.size - block_size) / block_size
-  if count < 1 { return false }
-
-  sifted.blocks = sieve.sift(direction, run, count, edit sifted.candidates, edit @examined)
-  (sifted.start, sifted.end) = (window, window + count * block_size)
+  if not sieve.has_room(run, limits) { return false }
+  @examined += sieve.sift(direction, run, window, limits, edit sifted)
   true
 }
 

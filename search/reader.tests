@@ -27,13 +27,14 @@ test "a difference is found at any offset, on either side of the gap" {
   }
 }
 
-test "sifting counts each block that it reads, and stops at the gap" {
+test "sifting counts both probes of each window, and stops at the gap" {
   direction = each(Direction.all)
   buffer = split_at(List.filled(400, u8(0)), 200)
   sieve = Sieve([1, 0, 0], direction, 1)
   var reader = Reader(buffer, direction), sifted = Sifted {}
-  expect reader.sift(direction, 0, sieve, 398, edit sifted)
-  expect (sifted.start, sifted.end, sifted.blocks) == (0, 128, 0)
-  expect not reader.sift(direction, 128, sieve, 270, edit sifted)
-  expect reader.examined == 192
+  limits = Limits { windows: 200, reach: 0, credit: 1000 }
+  expect reader.sift(direction, 0, sieve, limits, edit sifted)
+  expect (sifted.end, sifted.blocks) == (192, 0)
+  expect not reader.sift(direction, 192, sieve, limits, edit sifted)
+  expect reader.examined == 2 * 192
 }

@@ -1,31 +1,52 @@
-// Tests up to 2,048 windows at a time against a segment of the pattern, with vector instructions.
+// Rules out windows in bulk with vector instructions, by testing a segment of the pattern.
 //
-// It first reads the text into a plane for each of the segment's byte values, with a bit for each
-// byte that has the value. Shifting a plane by an offset then tests that byte of the segment in
-// every window at once. So the text is read once or twice, however many bytes have to be tested.
+// A glance tests just two of the segment's bytes, which is enough for most text. Where windows keep
+// passing that, the sieve reads the text into a plane for each of the segment's byte values, with a
+// bit for each byte that has the value. Shifting a plane by an offset then tests that byte of the
+// segment in 2,048 windows at once, without reading the text again.
 
-import masks
+import masks { Lane64 }
 import ./direction { Direction, block_size }
 
-pub const max_blocks = 32
+const max_blocks = 32
 pub const max_windows = max_blocks * block_size
 
 // One reading of the text makes this many planes.
 const group_size = 4
-pub const max_groups = 2
+const max_groups = 4
 const max_values = group_size * max_groups
 
-pub type BlockCount = Int where 1 <= it <= max_blocks
+// Planes aren't worth making for fewer blocks than this, or for fewer that have a candidate.
+const min_blocks = 3
 
-// A word for each block of 64 windows, with a bit for each window, from the lowest up.
-pub type Candidates = [u64; max_blocks]
+// Nor are they if a glance has just ruled out this many windows in a row.
+const clear_stretch = 1024
 
-// The windows in start..end that passed. `blocks` has a bit for each block that has any.
+type BlockCount = Int where min_blocks <= it <= max_blocks
+
+// The windows in start..end that passed.
 pub data Sifted {
   start: Size = 0,
   end: Size = 0,
+
+  // A bit for each block of 64 windows that has a candidate.
   blocks: u32 = 0,
-  candidates: Candidates = [0; max_blocks],
+
+  // A bit for each window of those blocks, from the lowest up. The other blocks' words are stale.
+  candidates: [u64; max_blocks] = [0; max_blocks],
+
+  // Every byte of the pattern was tested, so each candidate is a match.
+  is_exact: Bool = false,
+}
+
+pub data Limits {
+  windows: Int,
+
+  // The windows that may be sifted from the first candidate's block on.
+  reach: Int,
+
+  // The bytes that may be examined, besides two for each window before that block.
+  credit: Int,
 }
 
 pub type Sieve {
@@ -36,9 +57,15 @@ pub type Sieve {
   values: [u8; max_values],
   offsets: [u64; max_values],
 
-  // The sieve tests every byte of the pattern, so each candidate is a match.
-  pub readonly is_exact: Bool,
+  // The two bytes that a glance tests. Their values differ if they can, since no run has both.
+  probes: [Probe; 2],
+
+  // Whether the probes, and the values, cover every byte of the pattern.
+  is_glance_exact: Bool,
+  are_planes_exact: Bool,
 }
+
+data Probe { offset: Lane64, value: u8 }
 
 // The segment surrounds the critical cut, since that's where a pattern is least repetitive.
 pub fn Sieve.new(pattern: [u8], direction: Direction, cut: Int) -> Sieve {
@@ -71,7 +98,21 @@ pub fn Sieve.new(pattern: [u8], direction: Direction, cut: Int) -> Sieve {
     }
   }
 
-  Sieve { start, values, offsets, is_exact: size == pattern.size and value_count <= max_values }
+  second = if value_count > 1 { 1 } else { 0 }
+  (a, b) = if size == 0 {
+    (0, 0)
+  } else {
+    (offsets[0].trailing_zeros(), offsets[second].bit_width() - 1)
+  }
+
+  Sieve {
+    start,
+    values,
+    offsets,
+    probes: [Probe { offset: a, value: segment[a] }, Probe { offset: b, value: segment[b] }],
+    is_glance_exact: size <= 2,
+    are_planes_exact: size == pattern.size and value_count <= max_values,
+  }
 }
 
 // Guesses how common a value is on a disk. Any guess finds the same matches, but the sieve is
@@ -85,32 +126,85 @@ fn commonness(value: u8) -> Int {
   }
 }
 
-// Tests the segment at each offset of the first `count` blocks of `run`, which takes one more block
-// to see the last ones whole. Returns a bit for each block that has a candidate.
+// Says whether one block can be sifted. `run` is the text from the first window's segment on.
+pub inline fn Sieve.has_room(self, run: [u8], limits: Limits) -> Bool {
+  @room(run, limits) >= block_size and limits.credit >= 2 * block_size
+}
+
+inline fn Sieve.room(self, run: [u8], limits: Limits) -> Int {
+  min(limits.windows, run.size - max(@probes[0].offset, @probes[1].offset))
+}
+
+// Rules out whole blocks of windows from this one on, and leaves in `sifted` the stretch that
+// follows them. Returns the number of bytes that it examined.
 pub simd fn Sieve.sift(
   self,
   direction: Direction,
   run: [u8],
-  count: BlockCount,
-  edit candidates: Candidates,
-  edit examined: Int,
-) -> u32 {
-  require run.size >= (count + 1) * block_size
+  window: Size,
+  limits: Limits,
+  edit sifted: Sifted,
+) -> Int {
+  require @has_room(run, limits)
 
-  match direction {
-    :forward => @sift_one_way(:forward, run, count, edit candidates, edit examined)
-    :backward => @sift_one_way(:backward, run, count, edit candidates, edit examined)
+  room = @room(run, limits)
+  (clear, bits) = match direction {
+    :forward => @glance(:forward, run, room)
+    :backward => @glance(:backward, run, room)
+  }
+
+  sifted.start = window + clear
+  examined = 2 * (clear + block_size)
+  rest = direction.rest(run, clear)
+  readable = min(rest.size, (limits.credit - 2 * block_size) / max_groups)
+  count = min(min(limits.reach, max_windows), min(room - clear, readable - block_size)) / block_size
+  if bits == 0 or clear >= clear_stretch or count < min_blocks {
+    sifted.end = sifted.start + block_size
+    sifted.blocks = if bits == 0 { 0 } else { 1 }
+    sifted.candidates[0] = bits
+    sifted.is_exact = @is_glance_exact
+    return examined
+  }
+
+  sifted.end = sifted.start + count * block_size
+  readings = match direction {
+    :forward => @sift_by_planes(:forward, rest, count, edit sifted)
+    :backward => @sift_by_planes(:backward, rest, count, edit sifted)
+  }
+
+  examined + readings * (count + 1) * block_size
+}
+
+// Returns the offset and the candidates of the first block that has any, or else of the last one.
+inline fn Sieve.glance(self, direction: Direction, run: [u8], room: Size) -> (Size, u64) {
+  require room >= block_size
+
+  (a, b) = (@probes[0], @probes[1])
+  run_a = direction.part(run, a.offset, room)
+  run_b = direction.part(run, b.offset, room)
+  var at: Size = 0
+  loop {
+    invariant at + block_size <= room
+    decreases room - at
+
+    direction.read_ahead(run, at)
+    bytes_a = direction.part(run_a, at, block_size)
+    bytes_b = direction.part(run_b, at, block_size)
+    bits = masks.bitmask_x64(lane => (bytes_a[lane] == a.value) & (bytes_b[lane] == b.value))
+    if bits != 0 or at + 2 * block_size > room { return (at, direction.in_order(bits)) }
+    at += block_size
   }
 }
 
-inline fn Sieve.sift_one_way(
+// Tests the segment at each offset of the first `count` blocks of `run`, which takes one more block
+// to see the last ones whole. Returns the number of times that it read them.
+inline fn Sieve.sift_by_planes(
   self,
   direction: Direction,
   run: [u8],
   count: BlockCount,
-  edit candidates: Candidates,
-  edit examined: Int,
-) -> u32 {
+  edit sifted: Sifted,
+) -> Int {
   require run.size >= (count + 1) * block_size
 
   var passed = [u64(0); max_blocks]
@@ -118,13 +212,12 @@ inline fn Sieve.sift_one_way(
     passed[block] = if block < count { u64.max_value() } else { 0 }
   }
 
-  var planes = [[u64(0); max_blocks + 1]; group_size]
+  var planes = [[u64(0); max_blocks + 1]; group_size], readings = 0
   for group in 0..max_groups {
+    readings = group + 1
     first = group * group_size
-    if @offsets[first] == 0 { break }
-    examined += (count + 1) * block_size
     for block in 0..=count {
-      direction.prefetch_next_span(run, block * block_size)
+      direction.read_ahead(run, block * block_size)
       bytes = direction.part(run, block * block_size, block_size)
       for k in 0..group_size {
         planes[k][block] = masks.bitmask_x64(lane => bytes[lane] == @values[first + k])
@@ -142,13 +235,21 @@ inline fn Sieve.sift_one_way(
           any |= passed[block]
         }
 
-        if any == 0 { return 0 }
+        if any == 0 {
+          sifted.blocks = 0
+          return readings
+        }
       }
     }
+
+    is_done = readings == max_groups or @offsets[first + group_size] == 0
+    sifted.blocks = masks.bitmask_x32(block => passed[block] != 0)
+    sifted.is_exact = is_done and @are_planes_exact
+    if is_done or sifted.blocks.count_ones() < min_blocks { break }
   }
 
-  for block in 0..max_blocks { candidates[block] = direction.in_order(passed[block]) }
-  masks.bitmask_x32(block => passed[block] != 0)
+  for block in 0..max_blocks { sifted.candidates[block] = direction.in_order(passed[block]) }
+  readings
 }
 
 // Returns the first candidate at or after a window, or `end` if there's none.
@@ -158,7 +259,7 @@ pub inline fn Sifted.next_candidate(self, window: Int) -> Int {
   offset: Size = window - @start
   block = offset / block_size
   nearby = @candidates[block] >> (offset % block_size)
-  if nearby != 0 { return window + nearby.trailing_zeros() }
+  if (@blocks >> block) & 1 == 1 and nearby != 0 { return window + nearby.trailing_zeros() }
   later = @blocks >> block >> 1
   if later == 0 { return @end }
   next = block + 1 + later.trailing_zeros()
@@ -171,5 +272,5 @@ pub inline fn Sifted.pop_block(edit self) -> (Size, u64) {
 
   block = @blocks.trailing_zeros()
   @blocks &= @blocks - 1
-  (@start + block * block_size, replace(edit @candidates[block], 0))
+  (@start + block * block_size, @candidates[block])
 }

@@ -7,7 +7,7 @@ import ./direction { Direction, block_size }
 import ./grams { Grams, sample_size }
 import ./plan { Plan, max_skip }
 import ./reader { Reader, max_waste }
-import ./sieve { Sifted, max_groups, max_windows }
+import ./sieve { Limits, Sifted, max_windows }
 
 // The sieve passes this many windows in about the time of one jump by the bad-byte table.
 const long_skip = 1024
@@ -119,7 +119,7 @@ inline fn Search.next_windows(edit self, direction: Direction) -> Batch {
   Batch {}
 }
 
-inline fn Search.has_sifted_matches(self) -> Bool { @sifted.blocks != 0 and @plan.sieve.is_exact }
+inline fn Search.has_sifted_matches(self) -> Bool { @sifted.blocks != 0 and @sifted.is_exact }
 
 // Returns the matches in the first block that an exact sieve has left, and passes them.
 inline fn Search.pass_block(edit self) -> Batch {
@@ -175,9 +175,13 @@ inline fn Search.leap(edit self, direction: Direction, grams: Grams) -> Bool {
 }
 
 inline fn Search.sift(edit self, direction: Direction) -> Bool {
-  affordable = @credit() / max_groups - block_size
-  limit = min(max(@reach(), block_size), min(affordable, @last_window() + 1 - @window))
-  @text.sift(direction, @window, @plan.sieve, limit, edit @sifted)
+  left = @last_window() + 1 - @window
+  if left < block_size { return false }
+  windows = if @grams is none { left } else { min(left, leap_pause) }
+  limits = Limits { windows, reach: @reach(), credit: @credit() }
+  if not @text.sift(direction, @window, @plan.sieve, limits, edit @sifted) { return false }
+  @window = @sifted.start
+  true
 }
 
 // Says whether the window is a match, and moves on to the next one that could be.
