@@ -12,4 +12,4 @@
 5. An edit changes just the bytes that I asked it to, and moving the gap changes none.
 
 ## Other rules
-- An insert that doesn't fit in the gap grows the buffer by the inserted bytes plus an eighth of its size, or plus 64 bytes if that's more. A delete never gives memory back.
+- An insert that doesn't fit in the gap grows the buffer by the inserted bytes plus some spare room. That's twice the last growth, kept between a 1,024th and an eighth of the buffer's size, or 64 bytes if that's more. A delete never gives memory back.

@@ -4,8 +4,14 @@
 // The least spare room that growing leaves, so that a small buffer doesn't grow at every insert.
 const min_spare = 64
 
-pub type GapBuffer { storage: List<u8>, gap_start: Size, gap_end: Size }
-  where gap_start <= gap_end <= storage.size
+pub type GapBuffer {
+  storage: List<u8>,
+  gap_start: Size,
+  gap_end: Size,
+
+  // How many bytes the storage gained when it last grew.
+  last_growth: Size = 0,
+} where gap_start <= gap_end <= storage.size
 
 // What the buffer holds, wherever its gap is. The claims below are written in these terms.
 pub spec fn GapBuffer.contents(self) -> [u8] { @storage[..@gap_start] + @storage[@gap_end..] }
@@ -114,11 +120,14 @@ fn GapBuffer.make_room(edit self, needed: Size) {
 
   if @gap_size() >= needed { return }
 
-  // Growing by an eighth keeps inserts cheap on average, without doubling a disk image's memory.
-  extra = needed + max(@size() / 8, min_spare)
+  // A small gap saves memory, and moves faster, since bytes land where others were just read. So
+  // the spare room starts small. It doubles up to an eighth, which keeps inserts cheap on average.
+  spare = (2 * @last_growth).clamp(@size() / 1024, @size() / 8)
+  extra = needed + max(spare, min_spare)
   tail_size = @storage.size - @gap_end
   @storage.reserve_exact(extra)
   @storage.grow_by(extra, 0)
   @storage.copy_items(@gap_end, @gap_end + extra, tail_size)
   @gap_end += extra
+  @last_growth = extra
 }

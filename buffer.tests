@@ -25,6 +25,19 @@ test "typing seldom grows the storage" {
   expect growths < 40
 }
 
+test "a large buffer grows by little at first, and by more as the inserts go on" {
+  var buffer = GapBuffer(List.filled(1_024_000, u8(0))), growths = 0
+  buffer.insert(0, [1])
+  expect buffer.gap_size() == 1000
+  for _ in 0..10_000 {
+    capacity = buffer.storage.size
+    buffer.insert(buffer.gap_position(), [1; 100])
+    if buffer.storage.size != capacity { growths += 1 }
+  }
+
+  expect growths < 15
+}
+
 // A step's numbers are reduced to a position and a count that fit the buffer at that time.
 type Step = move_gap(u16) | insert(u16, List<u8>) | delete(u16, u16) | overwrite(u16, List<u8>)
 
