@@ -1,8 +1,13 @@
 // A gap buffer: a sequence of bytes with spare room at the place of the last edit, so that nearby
 // edits are cheap. Positions count the contents only, and never the gap.
 
+import ./search/direction { Direction, block_size }
+
 // The least spare room that growing leaves, so that a small buffer doesn't grow at every insert.
 const min_spare = 64
+
+// A long move goes in pieces of this size, so that it can read ahead between them.
+const piece_size = 1024
 
 pub type GapBuffer {
   storage: List<u8>,
@@ -67,9 +72,9 @@ pub fn GapBuffer.move_gap(edit self, to: Int) {
 
   end = to + @gap_size()
   if to < @gap_start {
-    @storage.copy_items(to, end, @gap_start - to)
+    slide_up(edit @storage[to..@gap_end], @gap_size())
   } else {
-    @storage.copy_items(@gap_end, @gap_start, to - @gap_start)
+    slide_down(edit @storage[@gap_start..end], @gap_size())
   }
 
   (@gap_start, @gap_end) = (to, end)
@@ -124,10 +129,51 @@ fn GapBuffer.make_room(edit self, needed: Size) {
   // the spare room starts small. It doubles up to an eighth, which keeps inserts cheap on average.
   spare = (2 * @last_growth).clamp(@size() / 1024, @size() / 8)
   extra = needed + max(spare, min_spare)
-  tail_size = @storage.size - @gap_end
   @storage.reserve_exact(extra)
   @storage.grow_by(extra, 0)
-  @storage.copy_items(@gap_end, @gap_end + extra, tail_size)
+  slide_up(edit @storage[@gap_end..], extra)
   @gap_end += extra
   @last_growth = extra
+}
+
+// Moves each byte toward the end by a distance, apart from those that would pass it.
+fn slide_up(edit bytes: [u8], distance: Size) {
+  require distance <= bytes.size
+  claim every i in distance..bytes.size { bytes[i] == (old bytes)[i - distance] }
+
+  if distance == 0 { return }
+  var left = bytes.size - distance
+  while left > 0 {
+    invariant 0 <= left <= bytes.size - distance
+    invariant every i in 0..left { bytes[i] == (old bytes)[i] }
+    invariant every i in left + distance..bytes.size { bytes[i] == (old bytes)[i - distance] }
+
+    count = min(left, piece_size)
+    read_ahead(:backward, bytes, bytes.size - left, count)
+    left -= count
+    bytes.copy_items(left, left + distance, count)
+  }
+}
+
+// Moves each byte toward the start by a distance, apart from those that would pass it.
+fn slide_down(edit bytes: [u8], distance: Size) {
+  require distance <= bytes.size
+  claim every i in 0..bytes.size - distance { bytes[i] == (old bytes)[i + distance] }
+
+  if distance == 0 { return }
+  var from = distance
+  while from < bytes.size {
+    invariant distance <= from <= bytes.size
+    invariant every i in 0..from - distance { bytes[i] == (old bytes)[i + distance] }
+    invariant every i in from..bytes.size { bytes[i] == (old bytes)[i] }
+
+    count = min(bytes.size - from, piece_size)
+    read_ahead(:forward, bytes, from, count)
+    bytes.copy_items(from, from - distance, count)
+    from += count
+  }
+}
+
+inline fn read_ahead(direction: Direction, bytes: [u8], offset: Size, count: Size) {
+  for at in offset..offset + count by block_size { direction.read_ahead(bytes, at) }
 }

@@ -38,6 +38,17 @@ test "a large buffer grows by little at first, and by more as the inserts go on"
   expect growths < 15
 }
 
+test "a long move keeps every byte, whatever the gap's size" {
+  bytes = List.filled_by(80_000, i => u8(i % 251))
+  gap_size = each(0, 1, piece_size - 1, piece_size, 5000)
+  var buffer = GapBuffer(bytes)
+  buffer.delete(0, gap_size)
+  for to in [70_001, 3, 3 + piece_size, buffer.size(), 0] {
+    buffer.move_gap(to)
+    expect buffer.list() == bytes[gap_size..]
+  }
+}
+
 // A step's numbers are reduced to a position and a count that fit the buffer at that time.
 type Step = move_gap(u16) | insert(u16, List<u8>) | delete(u16, u16) | overwrite(u16, List<u8>)
 
