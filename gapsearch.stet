@@ -40,7 +40,7 @@ pub fn Searcher.find_next(self, text: GapBuffer, from: Int = 0) -> Int? {
   claim never allocates
   claim terminates
 
-  @matches(text, from).first()
+  @search_from(text, from).first()
 }
 
 // Returns the last match that starts before `before`, which may be any number. The match itself may
@@ -49,21 +49,32 @@ pub fn Searcher.find_previous(self, text: GapBuffer, before: Int = Int.max_value
   claim never allocates
   claim terminates
 
-  @matches_backward(text, before).first()
+  @search_before(text, before).first()
 }
 
 // Yields each match at or after `from`, in rising order.
 pub fn Searcher.matches(self, text: GapBuffer, from: Int = 0) -> Matches {
   claim never allocates
 
-  matches.of(Search(text, @pattern, @forward, @grams, max(from, 0)))
+  matches.of(@search_from(text, from))
 }
 
 // Yields each match that starts before `before`, in falling order.
 pub fn Searcher.matches_backward(self, text: GapBuffer, before: Int = Int.max_value()) -> Matches {
   claim never allocates
 
-  // The search passes over the places that are too late for a match to start.
-  place_count = max(text.size() - @pattern.size + 1, 0)
-  matches.of(Search(text, @pattern, @backward, @grams, place_count - before.clamp(0, place_count)))
+  matches.of(@search_before(text, before))
 }
+
+inline fn Searcher.search_from(self, text: GapBuffer, from: Int) -> Search {
+  Search(text, @pattern, @forward, @grams, from.clamp(0, @place_count(text)))
+}
+
+inline fn Searcher.search_before(self, text: GapBuffer, before: Int) -> Search {
+  // The search passes over the places that are too late for a match to start.
+  place_count = @place_count(text)
+  Search(text, @pattern, @backward, @grams, place_count - before.clamp(0, place_count))
+}
+
+// The number of positions where the pattern fits in the text.
+fn Searcher.place_count(self, text: GapBuffer) -> Int { max(text.size() - @pattern.size + 1, 0) }

@@ -15,3 +15,8 @@ pub data Batch { origin: Size = 0, step: Step = 1, count: RunLength = 0, bits: u
 pub fn Batch.mirrored(self, end: Int) -> Batch {
   Batch { ..self, origin: end - @origin, step: -@step }
 }
+
+pub fn Batch.first(self) -> Int? {
+  if @count > 0 { return @origin - @step * (@count - 1) }
+  if @bits == 0 { none } else { @origin + @step * @bits.trailing_zeros() }
+}

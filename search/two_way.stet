@@ -44,15 +44,21 @@ pub type Search {
   sifted: Sifted = Sifted {},
 }
 
-pub fn Search.new(
+pub inline fn Search.new(
   buffer: GapBuffer,
   pattern: [u8],
   plan: Plan,
   grams: read Grams?,
   window: Int,
 ) -> Search {
-  first_window = window.clamp(0, buffer.size())
-  Search { pattern, plan, grams, text: Reader(buffer, plan.direction), first_window, window }
+  Search {
+    pattern,
+    plan,
+    grams,
+    text: Reader(buffer, plan.direction),
+    first_window: window,
+    window,
+  }
 }
 
 // Finds the next few matches. The batch is only empty if there are no more.
@@ -61,6 +67,8 @@ pub fn Search.next_batch(edit self) -> Batch {
   batch = if @has_sifted_matches() { @pass_block() } else { @search_on() }
   if @plan.direction is :forward { batch } else { batch.mirrored(@last_window()) }
 }
+
+pub inline fn Search.first(take self) -> Int? { @next_batch().first() }
 
 simd fn Search.search_on(edit self) -> Batch {
   // Naming each direction gives it its own copy of the search, with no test of it at each byte.
@@ -188,21 +196,28 @@ inline fn Search.sift(edit self, direction: Direction) -> Bool {
 inline fn Search.try_window(edit self, direction: Direction) -> Bool {
   cut = @plan.cut
   size = @pattern.size
-  difference = @first_difference(direction, max(cut, @known), size)
+  is_bulk = @credit() >= 2 * max_waste
+  difference = @first_difference(direction, is_bulk, max(cut, @known), size)
   if difference < size {
     @window += difference - cut + 1
     @known = 0
     return false
   }
 
-  is_match = @known >= cut or @first_difference(direction, @known, cut) == cut
+  is_match = @known >= cut or @first_difference(direction, is_bulk, @known, cut) == cut
   @window += @plan.shift
   @known = @plan.overlap
   is_match
 }
 
-inline fn Search.first_difference(edit self, direction: Direction, start: Int, end: Int) -> Int {
-  if @credit() >= max_waste {
+inline fn Search.first_difference(
+  edit self,
+  direction: Direction,
+  is_bulk: Bool,
+  start: Int,
+  end: Int,
+) -> Int {
+  if is_bulk {
     @text.first_difference_in_bulk(direction, @window, @pattern, start, end)
   } else {
     @text.first_difference(direction, @window, @pattern, start, end)
