@@ -5,7 +5,7 @@ import ./cycle { max_period }
 import ./sieve { max_windows }
 
 pub type Step = Int where -max_period <= it <= max_period
-pub type RunLength = Int where 0 <= it <= max_windows + 1
+pub type RunLength = Int where 0 <= it <= max_windows
 
 // There's a match at `origin + step * k` for each bit k of `bits`, from the lowest up. Or else it's
 // a run of `count` matches, a step apart, that ends at `origin`.

@@ -22,7 +22,7 @@ pub type Plan {
   // How many bytes at the start of the window are then known to match already.
   pub readonly overlap: Int,
 
-  // This is only there if matches can overlap, a short period apart.
+  // This is only there if the shift is the pattern's period, and is short.
   pub readonly cycle: Cycle?,
 
   // The bad-byte table: how far a window that ends with each byte can move without passing a match.
@@ -61,7 +61,7 @@ pub fn Plan.new(pattern: [u8], direction: Direction) -> Plan {
   is_periodic = left_part_repeats(pattern, direction, right, edit examined)
   shift = if is_periodic { right.period } else { max(cut, pattern.size - cut) + 1 }
   overlap = if is_periodic { pattern.size - shift } else { 0 }
-  cycle = if overlap > 0 and shift <= max_period { Cycle(pattern, direction, shift) } else { none }
+  cycle = if is_periodic and shift <= max_period { Cycle(pattern, direction, shift) } else { none }
 
   longest = min(pattern.size, max_skip)
   var skips = [u16(longest); 256]
@@ -70,7 +70,9 @@ pub fn Plan.new(pattern: [u8], direction: Direction) -> Plan {
   }
 
   sieve = Sieve(pattern, direction, cut)
-  examined += longest + min(pattern.size, block_size)  // The table and the sieve read these.
+
+  // These are the bytes that the table, the sieve and the cycle read.
+  examined += longest + min(pattern.size, block_size) + if cycle is none { 0 } else { shift }
   Plan { direction, cut, shift, overlap, cycle, skips, sieve, examined }
 }
 

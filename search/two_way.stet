@@ -17,8 +17,7 @@ const long_skip = 1024
 const reads_per_byte = 5
 const plain_reads_per_byte = 2
 
-// Leaps that don't get far only disturb the sieve, so the search then passes this many windows
-// first.
+// Short leaps only disturb the sieve, so the search passes this many windows before it tries again.
 const leap_pause = 8192
 
 pub type Search {
@@ -35,6 +34,9 @@ pub type Search {
   // This many bytes at the start of the window are known to match. Keeping that from one match to
   // the next is what makes a run of overlapping matches linear.
   known: Int = 0,
+
+  // There was a match one period before the window, and more are likely to follow.
+  is_in_run: Bool = false,
 
   // The search doesn't try to leap before this window.
   next_leap: Int = 0,
@@ -86,8 +88,7 @@ fn Search.last_window(self) -> Int { @text.size() - @pattern.size }
 // How many bytes the search can afford to examine beyond what the plain algorithm would. Each
 // shortcut asks first, so however badly they do, the plain algorithm can finish within the limit.
 inline fn Search.credit(self) -> Int {
-  // It may borrow a little from the text that's left, but never the plain algorithm's share of
-  // that.
+  // It may borrow a little from the text that's left, but never the plain algorithm's share.
   spare = (reads_per_byte - plain_reads_per_byte) * (@text.size() - @window)
   loan = min(spare, plain_reads_per_byte * @pattern.size + 2 * max_windows)
   reads_per_byte * (@window - @first_window) + loan - @text.examined
@@ -97,14 +98,24 @@ inline fn Search.credit(self) -> Int {
 inline fn Search.reach(self) -> Int { min(2 * (@window - @first_window), max_windows) }
 
 inline fn Search.next_windows(edit self, direction: Direction) -> Batch {
+  if @pattern.is_empty() {
+    return @pass_run(min(@last_window() + 1 - @window, max_windows))
+  }
+
+  if @is_in_run {
+    count = @count_repeats(direction)
+    if count > 0 { return @pass_run(count) }
+    @is_in_run = false
+  }
+
   last_window = @last_window()
   while @window <= last_window {
-    // A pass either moves the window, or sifts a block that includes it.
+    // A pass either moves the window, or sifts a stretch that includes it.
     decreases (last_window + 1 - @window, if @window < @sifted.end { 0 } else { 1 })
 
     // Skipping forgets what's known, and reading that again could take quadratic time. So the
     // search only skips when it knows nothing.
-    if @known == 0 and not @pattern.is_empty() {
+    if @known == 0 {
       if @window < @sifted.end {
         if @has_sifted_matches() { return @pass_block() }
         @window = @sifted.next_candidate(@window)
@@ -117,11 +128,8 @@ inline fn Search.next_windows(edit self, direction: Direction) -> Batch {
     window = @window
     is_repeat = @known > 0
     if not @try_window(direction) { continue }
-    return if is_repeat {
-      @follow_run(direction, window)
-    } else {
-      Batch { origin: window, count: 1 }
-    }
+    @is_in_run = is_repeat
+    return Batch { origin: window, count: 1 }
   }
 
   Batch {}
@@ -143,6 +151,7 @@ inline fn Search.notice_run(edit self, bits: u64) {
   if @plan.cycle is none or (bits.count_ones() + 1) * @plan.shift <= block_size { return }
   @window += @plan.shift - 1 - bits.leading_zeros()
   @known = @plan.overlap
+  @is_in_run = true
 }
 
 // Moves on without comparing, or sifts the windows ahead. Returns false if it did neither.
@@ -224,16 +233,16 @@ inline fn Search.first_difference(
   }
 }
 
-// Returns the match that was just found with those that follow it a period apart, and passes them.
-inline fn Search.follow_run(edit self, direction: Direction, first: Int) -> Batch {
-  cycle = @plan.cycle else return Batch { origin: first, count: 1 }
-  period = @plan.shift
+// Counts some of the matches that go on with a run, from this window on.
+inline fn Search.count_repeats(edit self, direction: Direction) -> Int {
+  cycle = @plan.cycle else return 0
+  limit = min(@reach(), @credit() / 2)  // Following reads each byte at most twice.
+  @text.follow(direction, @window + @plan.overlap, cycle, limit) / @plan.shift
+}
 
-  // Following reads each byte at most twice.
-  limit = min(@reach(), @credit() / 2)
-  if limit < block_size { return Batch { origin: first, count: 1 } }
-  repeats = @text.follow(direction, first + @pattern.size, cycle, limit) / period
-  last = first + repeats * period
-  @window = last + period
-  Batch { origin: last, step: period, count: repeats + 1 }
+// Returns this many matches, a period apart from this window on, and passes them.
+inline fn Search.pass_run(edit self, count: Int) -> Batch {
+  period = @plan.shift
+  @window += count * period
+  Batch { origin: @window - period, step: period, count }
 }

@@ -32,6 +32,9 @@ test "an empty pattern matches at every position" {
   expect searcher.matches(with_gap("abc", 1, "x")).list() == [0, 1, 2, 3]
   expect searcher.matches_backward(with_gap("abc", 1, "x")).list() == [3, 2, 1, 0]
   expect searcher.matches(GapBuffer()).list() == [0]
+
+  text = List.filled(5000, u8(0))
+  check_searches(searcher, with_gap(text, 100, "x"), plain_matches(text, []), 2049)
 }
 
 test "a search may start outside the buffer" {
@@ -121,7 +124,7 @@ test "a lone match is found at each place around the gap and the ends" {
 test "a run of overlapping matches ends where the repeats do" {
   period = each(1, 2, 3, 7, 33, 64, 65)
   repeats = List.filled_by(1400, i => u8(i % period))
-  pattern = repeats[..each(period + 1, 2 * period + 1, 150)]
+  pattern = repeats[..each(period, period + 1, 2 * period + 1, 150)]
   searcher = Searcher(pattern)
   for flaw in 900..970 {
     var text = copy repeats
