@@ -4,7 +4,15 @@ import random { Rng }
 
 pub data Sample { text: List<u8>, pattern: List<u8>, gap: Int }
 
-type Shape = runs | periodic | fibonacci | thue_morse | two_values | any_values
+type Shape =
+  | runs
+  | periodic
+  | fibonacci
+  | thue_morse
+  | two_values
+  | any_values
+  | records
+  | patchwork
 
 // The pattern is cut from the text, and is sometimes spoiled so that it only nearly matches. The
 // gap is often inside the place that it came from.
@@ -31,6 +39,16 @@ fn awkward_text(edit rng: Rng, size: Int) -> List<u8> {
     :thue_morse => List.filled_by(size, i => values[i.count_ones() % 2])
     :two_values => List.filled_by(size, _ => values[rng.below(2)])
     :any_values => rng.bytes(size)
+    :records => {
+      unit = rng.bytes(1 + rng.below(24))
+      List.filled_by(size, i => unit[i % unit.size])
+    }
+    :patchwork => if size < 2 {
+      rng.bytes(size)
+    } else {
+      seam = 1 + rng.below(size - 1)
+      awkward_text(edit rng, seam) + awkward_text(edit rng, size - seam)
+    }
   }
 
   for _ in 0..rng.below(4) { text[rng.below(size)] = any_byte(edit rng) }

@@ -86,3 +86,9 @@ test "so is most of a text that has all of a long pattern's values" {
   buffer = with_gap(rng.bytes(100_000).map(byte => byte & 1), 50_001, [1])
   expect examined_by_pass(Searcher(rng.bytes(512).map(byte => byte & 1)), buffer) <= 10_000
 }
+
+test "large awkward samples are linear" (seed: u64) {
+  var rng = random.new(seed)
+  sample = awkward_sample(edit rng, 50_000)
+  check_linear(Searcher(sample.pattern), with_gap(sample.text, sample.gap, sample.pattern))
+}
