@@ -64,16 +64,31 @@ pub fn Plan.new(pattern: [u8], direction: Direction) -> Plan {
   cycle = if is_periodic and shift <= max_period { Cycle(pattern, direction, shift) } else { none }
 
   longest = min(pattern.size, max_skip)
-  var skips = [u16(longest); 256]
+  var skips = [u16(longest); 256], counts = [u16(0); 256]
   for distance in reverse 0..longest {
-    skips[direction.byte(pattern, pattern.size - 1 - distance)] = u16(distance)
+    byte = direction.byte(pattern, pattern.size - 1 - distance)
+    skips[byte] = u16(distance)
+    counts[byte] += 1
   }
 
-  sieve = Sieve(pattern, direction, cut)
+  sieve = Sieve(pattern, direction, telling_offset(pattern.size, cut, skips, counts))
 
   // These are the bytes that the table, the sieve and the cycle read.
   examined += longest + min(pattern.size, block_size) + if cycle is none { 0 } else { shift }
   Plan { direction, cut, shift, overlap, cycle, skips, sieve, examined }
+}
+
+// Guesses where the pattern is least like the text, for the sieve to test. That's at a byte which
+// is rare in it, or else at the cut, where it's least repetitive. Any guess finds the same matches.
+fn telling_offset(size: Int, cut: Int, skips: [u16; 256], counts: [u16; 256]) -> Int {
+  if size <= block_size { return cut }
+
+  var offset = cut, fewest = min(size, max_skip) / block_size + 1
+  for byte, count in counts {
+    if 0 < count < fewest { (offset, fewest) = (size - 1 - skips[byte], Int(count)) }
+  }
+
+  offset
 }
 
 type Suffix { start: Int, period: Int }

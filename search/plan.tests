@@ -56,3 +56,12 @@ test "each direction has its own cut" {
   expect Plan("aaab", :forward).cut == 3
   expect Plan("aaab", :backward).cut == 1
 }
+
+test "a long pattern's sieve surrounds a rare byte, or else the cut" {
+  flawed = "{"az".repeat(100)}m{"az".repeat(200)}"
+  expect Plan(flawed, :forward).sieve.start == 200 - 32
+  expect Plan(flawed, :backward).sieve.start == 400 - 32
+
+  plan = Plan("{"az".repeat(100)}{"za".repeat(100)}", :forward)
+  expect plan.sieve.start == plan.cut - 32
+}

@@ -67,10 +67,10 @@ pub type Sieve {
 
 data Probe { offset: Lane64, value: u8 }
 
-// The segment surrounds the critical cut, since that's where a pattern is least repetitive.
-pub fn Sieve.new(pattern: [u8], direction: Direction, cut: Int) -> Sieve {
+// `center` is the offset in the pattern that the segment should surround.
+pub fn Sieve.new(pattern: [u8], direction: Direction, center: Int) -> Sieve {
   size = min(pattern.size, block_size)
-  start = (cut - size / 2).clamp(0, pattern.size - size)
+  start = (center - size / 2).clamp(0, pattern.size - size)
   var segment = [u8(0); block_size]
   segment[..size].copy_from(direction.part(pattern, start, size))
   if direction is :backward { segment[..size].reverse() }
@@ -246,6 +246,9 @@ inline fn Sieve.sift_by_planes(
     sifted.blocks = masks.bitmask_x32(block => passed[block] != 0)
     sifted.is_exact = is_done and @are_planes_exact
     if is_done or sifted.blocks.count_ones() < min_blocks { break }
+
+    // These candidates have to be compared anyway, and more readings would leave no credit for it.
+    if readings == 2 and not @are_planes_exact { break }
   }
 
   for block in 0..max_blocks { sifted.candidates[block] = direction.in_order(passed[block]) }

@@ -43,7 +43,7 @@ fn sift_repeats(pattern: [u8]) -> (Bool, Int) {
 test "planes are exact for up to 64 bytes with up to 16 values, at a reading for each four" {
   expect sift_repeats("abcd") == (true, 128 + 704)
   expect sift_repeats("0123456789abcdef".repeat(4)) == (true, 128 + 4 * 704)
-  expect sift_repeats("0123456789abcdefg") == (false, 128 + 4 * 704)
+  expect sift_repeats("0123456789abcdefg") == (false, 128 + 2 * 704)
   expect sift_repeats("a".repeat(65)) == (false, 128 + 704)
 }
 
