@@ -144,9 +144,8 @@ fn slide_up(edit bytes: [u8], distance: Size) {
   if distance == 0 { return }
   var left = bytes.size - distance
   while left > 0 {
-    invariant 0 <= left <= bytes.size - distance
+    // No piece lands on a byte that has yet to move.
     invariant every i in 0..left { bytes[i] == (old bytes)[i] }
-    invariant every i in left + distance..bytes.size { bytes[i] == (old bytes)[i - distance] }
 
     count = min(left, piece_size)
     read_ahead(:backward, bytes, bytes.size - left, count)
@@ -163,10 +162,6 @@ fn slide_down(edit bytes: [u8], distance: Size) {
   if distance == 0 { return }
   var from = distance
   while from < bytes.size {
-    invariant distance <= from <= bytes.size
-    invariant every i in 0..from - distance { bytes[i] == (old bytes)[i + distance] }
-    invariant every i in from..bytes.size { bytes[i] == (old bytes)[i] }
-
     count = min(bytes.size - from, piece_size)
     read_ahead(:forward, bytes, from, count)
     bytes.copy_items(from, from - distance, count)

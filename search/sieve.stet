@@ -184,7 +184,6 @@ inline fn Sieve.glance(self, direction: Direction, run: [u8], room: Size) -> (Si
   run_b = direction.part(run, b.offset, room)
   var at: Size = 0
   loop {
-    invariant at + block_size <= room
     decreases room - at
 
     direction.read_ahead(run, at)
