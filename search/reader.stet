@@ -64,7 +64,7 @@ pub inline fn Reader.first_difference_in_bulk(
   start: Int,
   end: Int,
 ) -> Int {
-  require start <= end, window + end <= @size()
+  require start <= end <= pattern.size, window + end <= @size()
 
   // This runs once for each side of the gap that the range lies on.
   var offset = start
