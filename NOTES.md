@@ -1,8 +1,9 @@
 # Notes
 
 ## Open questions about the spec
-- **How small is "a small multiple"?** SPEC.md gives no number. Here it's 5 for each byte of the buffer, and 12 for each byte of the pattern to prepare both directions. Comparing two bytes counts as one.
+- **How small is "a small multiple"?** SPEC.md gives no number. Here it's 5 for each byte of the buffer, and 12 for each byte of the pattern to prepare both directions. Comparing two bytes counts as one, and so does loading a byte once to test it against several values.
 - **Does the linear bound cover a loop of "find next" calls?** It's taken to cover each call, and each whole pass over all the matches. Separate calls share nothing, so each one reads its match afresh.
+- **May a search use several cores?** It's taken that it may not. In a trial, four cores scanned about twice as fast as one does now, but a parallel loop may allocate, and README.md promises that searching never does.
 
 ## Rules that must always hold
 1. A search finds exactly what a byte-by-byte search would, in either direction, including matches that overlap or straddle the gap.

@@ -49,17 +49,25 @@ To visit many matches, use an iterator. It remembers what it has read from one m
 An edit or a move that reaches outside the buffer is the caller's mistake, and panics.
 
 ## How it works
-It's Crochemore and Perrin's two-way algorithm (search/matches.stet), with a critical cut, a period and a bad-byte table for each direction (search/plan.stet). Whenever the algorithm remembers nothing about the next place, it skips ahead by the table, or rules out 64 places at once by testing two of the pattern's bytes with vector instructions (search/sieve.stet). Every read of the buffer goes through search/reader.stet, which counts it.
+It's Crochemore and Perrin's two-way algorithm (search/two_way.stet), with a critical cut, a period and a bad-byte table for each direction (search/plan.stet). Besides skipping by that table, it takes three shortcuts:
+- A sieve rules out places in bulk with vector instructions (search/sieve.stet). It tests two of the pattern's bytes, or up to 64 where two aren't enough.
+- A pattern of 200 bytes or more leaps over any text with 16 bytes in a row that it lacks (search/grams.stet).
+- Where matches come a short period apart, it just measures how long the text keeps repeating (search/cycle.stet).
 
-These are the times for a whole pass over 100 MB, in the slower direction, on one core of a Xeon with AVX-512. `test/hostile.sh` prints the full table.
+Every read of the buffer goes through search/reader.stet, which keeps the count. A shortcut is only taken if the plain algorithm could still finish within the limit of 5 reads a byte.
+
+## Speed
+These are rough times for a whole pass over 100 MB, on one core of a shared 2.3 GHz Xeon with AVX-512. One that takes about 10 ms is waiting on memory. `test/hostile.sh` prints the full table.
 
 | Contents | Pattern | Matches | Time |
 |-|-|-:|-:|
-| Random bytes | 16 bytes | 0 | 5 ms |
-| Zeros | A one amid a million zeros | 0 | 4 ms |
-| A Fibonacci word | Its first 20 bytes | 5,572,808 | 290 ms |
-| Random 0s and 1s | 32 of them | 0 | 480 ms |
-| Zeros | 4,096 zeros | 99,995,905 | 560 ms |
+| Zeros | A one amid a million zeros | 0 | 7 ms |
+| Random bytes | 16 bytes | 0 | 10 ms |
+| Random 0s and 1s | 32 of them | 0 | 12 ms |
+| A Fibonacci word | Its first 20 bytes | 5,572,808 | 30 ms |
+| Zeros | 4,096 zeros | 99,995,905 | 100 ms |
+
+Preparing a short pattern takes about 200 ns, and finding a match a few bytes away about 40 ns. To time a hex editor's work on a 100 MB disk image, run `stet build bench/editor.stet -o tmp/editor && tmp/editor`.
 
 ## What's proved and what's tested
 **Proved, or enforced by the compiler**
@@ -68,7 +76,7 @@ These are the times for a whole pass over 100 MB, in the slower direction, on on
 - Preparing a pattern and searching never allocate memory, and never loop forever.
 
 **Only tested**
-- A search finds exactly what a byte-by-byte search would. The two are compared in both directions on every text of up to eight 0s and 1s, with every pattern of up to five and every gap, and on generated runs, repeats, Fibonacci and Thue-Morse words and random bytes.
+- A search finds exactly what a byte-by-byte search would. The two are compared in both directions on every text of up to eight 0s and 1s, with every pattern of up to five and every gap, and on generated runs, repeats, Fibonacci and Thue-Morse words, random bytes and mixtures of those.
 - A whole pass examines at most 5 bytes for each byte of the buffer, counting all that a vector or a word loads. Preparing takes at most 12 comparisons and lookups for each byte of the pattern.
 - Sixteen hostile searches of 100 MB each find the right number of matches, in both directions, within that limit.
 

@@ -31,8 +31,7 @@ pub fn Cycle.new(pattern: [u8], direction: Direction, period: Int) -> Cycle {
   Cycle { block, stride: block_size - block_size % period }
 }
 
-// Counts the bytes at the start of `run` that keep repeating, up to the last whole block within the
-// limit.
+// Counts the bytes at the start of `run` that keep repeating, in whole blocks within the limit.
 pub inline fn Cycle.follow(
   self,
   direction: Direction,

@@ -91,11 +91,9 @@ fn plan_leads() -> [i32; page_blocks] {
   distances
 }
 
-// Asks for a block that the search will soon reach. Call it with the offset of each one that's
-// read.
+// Asks for a block that the search will soon reach. Call it at each block that's read.
 pub inline fn Direction.read_ahead(self, bytes: [u8], offset: Size) {
-  // Pages are counted from the far end, which stays put when the caller slices off what it has
-  // read.
+  // Pages are counted from the far end, which stays put as callers slice off what they've read.
   lead = leads[((offset - bytes.size) >> 6) & (page_blocks - 1)]
   if bytes.size > pages_ahead * page_size { @prefetch(bytes, offset + Int(lead)) }
 }

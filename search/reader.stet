@@ -86,8 +86,7 @@ pub inline fn Reader.first_difference_in_bulk(
   offset
 }
 
-// Counts the bytes from an offset on that keep to a cycle, but stops short of the gap and the
-// limit.
+// Counts the bytes from an offset on that keep to a cycle, short of the gap and the limit.
 pub inline fn Reader.follow(
   edit self,
   direction: Direction,
