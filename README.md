@@ -54,7 +54,7 @@ It's Crochemore and Perrin's two-way algorithm (search/two_way.stet), with a cri
 - A pattern of 200 bytes or more leaps over any text with 16 bytes in a row that it lacks (search/grams.stet).
 - Where matches come a short period apart, it just measures how long the text keeps repeating (search/cycle.stet).
 
-Every read of the buffer goes through search/reader.stet, which keeps the count. A shortcut is only taken if the plain algorithm could still finish within the limit of 5 reads a byte.
+The search can only get at the buffer's bytes through `Span.read` (search/span.stet), which counts them. A shortcut is only taken if the plain algorithm could still finish within the limit of 5 reads a byte.
 
 ## Speed
 These are rough times for a whole pass over 100 MB, on one core of a shared 2.3 GHz Xeon with AVX-512. One that takes about 10 ms is waiting on memory. `test/hostile.sh` prints the full table.

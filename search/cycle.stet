@@ -2,6 +2,7 @@
 // the text keeps repeating. This measures how long that is, a block at a time.
 
 import ./direction { Direction, block_size }
+import ./span { Span, Tally }
 
 pub const max_period = block_size
 
@@ -35,15 +36,14 @@ pub fn Cycle.new(pattern: [u8], direction: Direction, period: Int) -> Cycle {
 pub inline fn Cycle.follow(
   self,
   direction: Direction,
-  run: [u8],
+  run: Span,
   limit: Int,
-  edit examined: Int,
+  edit tally: Tally,
 ) -> Int {
   var length: Size = 0
-  while length + block_size <= min(run.size, limit) {
-    direction.read_ahead(run, length)
-    examined += block_size
-    agreed = direction.count_agreeing(direction.part(run, length, block_size), @block)
+  while length + block_size <= min(run.size(), limit) {
+    run.read_ahead(direction, length)
+    agreed = direction.count_agreeing(run.read(direction, length, block_size, edit tally), @block)
     if agreed < block_size { return length + agreed }
     length += @stride
   }

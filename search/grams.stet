@@ -3,6 +3,7 @@
 // if it has every byte value, which defeats the bad-byte table.
 
 import ./direction { word_size }
+import ./span { Span, Tally }
 
 const gram_size = 2 * word_size
 
@@ -33,22 +34,17 @@ pub fn of(pattern: [u8]) -> Grams? {
 }
 
 // Returns true only if the sample is nowhere in the pattern.
-pub inline fn Grams.rule_out(self, sample: [u8], edit examined: Int) -> Bool {
-  require sample.size == sample_size
+pub inline fn Grams.rule_out(self, sample: Span, edit tally: Tally) -> Bool {
+  require sample.size() == sample_size
 
-  var low = sample.load_le64(0)
+  var low = sample.word(:forward, 0, edit tally)
   for at in word_size..sample_size by word_size {
-    high = sample.load_le64(at)
+    high = sample.word(:forward, at, edit tally)
     bit = hash(low, high)
-    if (@words[bit / 64] >> (bit % 64)) & 1 == 0 {
-      examined += at + word_size
-      return true
-    }
-
+    if (@words[bit / 64] >> (bit % 64)) & 1 == 0 { return true }
     low = high
   }
 
-  examined += sample_size
   false
 }
 

@@ -1,5 +1,4 @@
-// Reads a gap buffer in place, as one text, and counts each byte that it looks at. A search has no
-// other way to the text, so it can't leave a read out of the count.
+// Reads a gap buffer in place, as one text, and keeps the tally of the bytes that were read.
 //
 // The methods are told the direction, and are inlined, so that each direction gets its own code.
 // It has to be the direction that the reader was made for.
@@ -8,6 +7,7 @@ import ../buffer { GapBuffer }
 import ./cycle { Cycle }
 import ./direction { Direction, block_size, word_size }
 import ./sieve { Limits, Sieve, Sifted }
+import ./span { Span, Tally }
 
 // The most that one call of `first_difference_in_bulk` reads beyond what it needs to.
 pub const max_waste = 2 * (word_size + block_size)
@@ -16,23 +16,25 @@ pub const max_waste = 2 * (word_size + block_size)
 const leaps_ahead = 16
 
 // `near` is the side of the gap that the search comes to first.
-pub type Reader { near: [u8], far: [u8], pub readonly examined: Int = 0 }
+pub type Reader { near: Span, far: Span, tally: Tally }
 
 pub fn Reader.new(buffer: GapBuffer, direction: Direction) -> Reader {
+  (before, after) = (Span(buffer.before_gap()), Span(buffer.after_gap()))
   match direction {
-    :forward => Reader { near: buffer.before_gap(), far: buffer.after_gap() }
-    :backward => Reader { near: buffer.after_gap(), far: buffer.before_gap() }
+    :forward => Reader { near: before, far: after, tally: Tally() }
+    :backward => Reader { near: after, far: before, tally: Tally() }
   }
 }
 
-pub fn Reader.size(self) -> Int { @near.size + @far.size }
+pub fn Reader.size(self) -> Int { @near.size() + @far.size() }
+
+pub fn Reader.examined(self) -> Int { @tally.examined }
 
 pub inline fn Reader.byte(edit self, direction: Direction, offset: Int) -> u8 {
-  @examined += 1
-  if offset < @near.size {
-    direction.byte(@near, offset)
+  if offset < @near.size() {
+    @near.byte(direction, offset, edit @tally)
   } else {
-    direction.byte(@far, offset - @near.size)
+    @far.byte(direction, offset - @near.size(), edit @tally)
   }
 }
 
@@ -72,11 +74,12 @@ pub inline fn Reader.first_difference_in_bulk(
     decreases end - offset
 
     run = @run(direction, window + offset)
-    limit = min(run.size, end - offset)
-    agreed = @count_agreeing(
+    limit = min(run.size(), end - offset)
+    agreed = count_agreeing(
       direction,
-      direction.part(run, 0, limit),
+      run.part(direction, 0, limit),
       direction.part(pattern, offset, limit),
+      edit @tally,
     )
 
     offset += agreed
@@ -94,32 +97,30 @@ pub inline fn Reader.follow(
   cycle: Cycle,
   limit: Int,
 ) -> Int {
-  cycle.follow(direction, @run(direction, offset), limit, edit @examined)
+  cycle.follow(direction, @run(direction, offset), limit, edit @tally)
 }
 
 // Takes a sample of `width` bytes at an offset and after each stride, for as long as `rules_out`
-// accepts them and they're short of the gap. Returns the length of those strides. `rules_out` adds
-// the bytes that it reads to its second argument.
+// accepts them and they're short of the gap. Returns the length of those strides.
 pub inline fn Reader.leap(
   edit self,
   direction: Direction,
   offset: Int,
   width: Size,
   stride: Size,
-  rules_out: fn([u8], edit Int) -> Bool,
+  rules_out: fn(Span, edit Tally) -> Bool,
 ) -> Int {
   require stride > 0
 
   run = @run(direction, offset)
   lowest_byte = if direction is :forward { 0 } else { width - 1 }
-  var distance = 0, examined = 0
-  while distance + width <= run.size
-      and rules_out(direction.part(run, distance, width), edit examined) {
-    direction.prefetch(run, distance + leaps_ahead * stride + lowest_byte)
+  var distance = 0
+  while distance + width <= run.size()
+      and rules_out(run.part(direction, distance, width), edit @tally) {
+    run.prefetch(direction, distance + leaps_ahead * stride + lowest_byte)
     distance += stride
   }
 
-  @examined += examined
   distance
 }
 
@@ -135,45 +136,44 @@ pub inline fn Reader.sift(
 ) -> Bool {
   run = @run(direction, window + sieve.start)
   if not sieve.has_room(run, limits) { return false }
-  @examined += sieve.sift(direction, run, window, limits, edit sifted)
+  sieve.sift(direction, run, window, limits, edit sifted, edit @tally)
   true
 }
 
 // The text from an offset up to the gap, or up to the end if it's past the gap.
-inline fn Reader.run(self, direction: Direction, offset: Int) -> [u8] {
-  claim if offset < @size() { result.size > 0 }
+inline fn Reader.run(self, direction: Direction, offset: Int) -> Span {
+  claim if offset < @size() { result.size() > 0 }
 
-  if offset < @near.size {
-    direction.rest(@near, offset)
+  if offset < @near.size() {
+    @near.rest(direction, offset)
   } else {
-    direction.rest(@far, offset - @near.size)
+    @far.rest(direction, offset - @near.size())
   }
 }
 
-inline fn Reader.count_agreeing(edit self, direction: Direction, run: [u8], pattern: [u8]) -> Int {
-  require run.size == pattern.size
+inline fn count_agreeing(direction: Direction, run: Span, pattern: [u8], edit tally: Tally) -> Int {
+  require run.size() == pattern.size
 
-  size = run.size
+  size = run.size()
   var agreed = 0
   if size < word_size {
-    while agreed < size and direction.byte(run, agreed) == direction.byte(pattern, agreed) {
+    while agreed < size
+        and run.byte(direction, agreed, edit tally) == direction.byte(pattern, agreed) {
       agreed += 1
     }
 
-    @examined += min(agreed + 1, size)
     agreed
   } else if size < block_size {
-    @count_by_pieces(size, word_size, at => {
-      (direction.word(run, at) ^ direction.word(pattern, at)).trailing_zeros() / 8
+    count_by_pieces(size, word_size, at => {
+      (run.word(direction, at, edit tally) ^ direction.word(pattern, at)).trailing_zeros() / 8
     })
   } else {
     // Most differences come early, and a word finds those with less waste.
-    @examined += word_size
-    difference = direction.word(run, 0) ^ direction.word(pattern, 0)
+    difference = run.word(direction, 0, edit tally) ^ direction.word(pattern, 0)
     if difference != 0 { return difference.trailing_zeros() / 8 }
-    @count_by_pieces(size, block_size, at => {
+    count_by_pieces(size, block_size, at => {
       direction.count_agreeing(
-        direction.part(run, at, block_size),
+        run.read(direction, at, block_size, edit tally),
         direction.part(pattern, at, block_size),
       )
     })
@@ -181,19 +181,13 @@ inline fn Reader.count_agreeing(edit self, direction: Direction, run: [u8], patt
 }
 
 // `count_at` counts what agrees in one piece. The last piece may overlap the one before it.
-inline fn Reader.count_by_pieces(
-  edit self,
-  size: Size,
-  width: Size,
-  count_at: fn(Size) -> Int,
-) -> Int {
+inline fn count_by_pieces(size: Size, width: Size, count_at: fn(Size) -> Int) -> Int {
   require 0 < width <= size
 
   var at: Size = 0
   loop {
     decreases size - at
 
-    @examined += width
     agreed = count_at(at)
     if agreed < width or at + width >= size { return at + agreed }
     at = min(at + width, size - width)

@@ -22,7 +22,7 @@ test "a difference is found at any offset, on either side of the gap" {
       expect bulk.first_difference_in_bulk(direction, 3, pattern, 2, size) == flaw
 
       needed = min(flaw + 1, size) - 2
-      expect plain.examined == needed and needed <= bulk.examined <= needed + max_waste
+      expect plain.examined() == needed and needed <= bulk.examined() <= needed + max_waste
     }
   }
 }
@@ -36,5 +36,5 @@ test "sifting counts both probes of each window, and stops at the gap" {
   expect reader.sift(direction, 0, sieve, limits, edit sifted)
   expect (sifted.end, sifted.blocks) == (192, 0)
   expect not reader.sift(direction, 192, sieve, limits, edit sifted)
-  expect reader.examined == 2 * 192
+  expect reader.examined() == 2 * 192
 }

@@ -7,6 +7,7 @@
 
 import masks { Lane64 }
 import ./direction { Direction, block_size }
+import ./span { Span, Tally }
 
 const max_blocks = 32
 pub const max_windows = max_blocks * block_size
@@ -127,68 +128,72 @@ fn commonness(value: u8) -> Int {
 }
 
 // Says whether one block can be sifted. `run` is the text from the first window's segment on.
-pub inline fn Sieve.has_room(self, run: [u8], limits: Limits) -> Bool {
+pub inline fn Sieve.has_room(self, run: Span, limits: Limits) -> Bool {
   @room(run, limits) >= block_size and limits.credit >= 2 * block_size
 }
 
-inline fn Sieve.room(self, run: [u8], limits: Limits) -> Int {
-  min(limits.windows, run.size - max(@probes[0].offset, @probes[1].offset))
+inline fn Sieve.room(self, run: Span, limits: Limits) -> Int {
+  min(limits.windows, run.size() - max(@probes[0].offset, @probes[1].offset))
 }
 
 // Rules out whole blocks of windows from this one on, and leaves in `sifted` the stretch that
-// follows them. Returns the number of bytes that it examined.
+// follows them.
 pub simd fn Sieve.sift(
   self,
   direction: Direction,
-  run: [u8],
+  run: Span,
   window: Size,
   limits: Limits,
   edit sifted: Sifted,
-) -> Int {
+  edit tally: Tally,
+) {
   require @has_room(run, limits)
 
   room = @room(run, limits)
   (clear, bits) = match direction {
-    :forward => @glance(:forward, run, room)
-    :backward => @glance(:backward, run, room)
+    :forward => @glance(:forward, run, room, edit tally)
+    :backward => @glance(:backward, run, room, edit tally)
   }
 
   sifted.start = window + clear
-  examined = 2 * (clear + block_size)
-  rest = direction.rest(run, clear)
-  readable = min(rest.size, (limits.credit - 2 * block_size) / max_groups)
+  rest = run.rest(direction, clear)
+  readable = min(rest.size(), (limits.credit - 2 * block_size) / max_groups)
   count = min(min(limits.reach, max_windows), min(room - clear, readable - block_size)) / block_size
   if bits == 0 or clear >= clear_stretch or count < min_blocks {
     sifted.end = sifted.start + block_size
     sifted.blocks = if bits == 0 { 0 } else { 1 }
     sifted.candidates[0] = bits
     sifted.is_exact = @is_glance_exact
-    return examined
+    return
   }
 
   sifted.end = sifted.start + count * block_size
-  readings = match direction {
-    :forward => @sift_by_planes(:forward, rest, count, edit sifted)
-    :backward => @sift_by_planes(:backward, rest, count, edit sifted)
+  match direction {
+    :forward => @sift_by_planes(:forward, rest, count, edit sifted, edit tally)
+    :backward => @sift_by_planes(:backward, rest, count, edit sifted, edit tally)
   }
-
-  examined + readings * (count + 1) * block_size
 }
 
 // Returns the offset and the candidates of the first block that has any, or else of the last one.
-inline fn Sieve.glance(self, direction: Direction, run: [u8], room: Size) -> (Size, u64) {
+inline fn Sieve.glance(
+  self,
+  direction: Direction,
+  run: Span,
+  room: Size,
+  edit tally: Tally,
+) -> (Size, u64) {
   require room >= block_size
 
   (a, b) = (@probes[0], @probes[1])
-  run_a = direction.part(run, a.offset, room)
-  run_b = direction.part(run, b.offset, room)
+  run_a = run.part(direction, a.offset, room)
+  run_b = run.part(direction, b.offset, room)
   var at: Size = 0
   loop {
     decreases room - at
 
-    direction.read_ahead(run, at)
-    bytes_a = direction.part(run_a, at, block_size)
-    bytes_b = direction.part(run_b, at, block_size)
+    run.read_ahead(direction, at)
+    bytes_a = run_a.read(direction, at, block_size, edit tally)
+    bytes_b = run_b.read(direction, at, block_size, edit tally)
     bits = masks.bitmask_x64(lane => (bytes_a[lane] == a.value) & (bytes_b[lane] == b.value))
     if bits != 0 or at + 2 * block_size > room { return (at, direction.in_order(bits)) }
     at += block_size
@@ -196,28 +201,29 @@ inline fn Sieve.glance(self, direction: Direction, run: [u8], room: Size) -> (Si
 }
 
 // Tests the segment at each offset of the first `count` blocks of `run`, which takes one more block
-// to see the last ones whole. Returns the number of times that it read them.
+// to see the last ones whole. It reads them once for each group of values that it tests.
 inline fn Sieve.sift_by_planes(
   self,
   direction: Direction,
-  run: [u8],
+  run: Span,
   count: BlockCount,
   edit sifted: Sifted,
-) -> Int {
-  require run.size >= (count + 1) * block_size
+  edit tally: Tally,
+) {
+  require run.size() >= (count + 1) * block_size
 
   var passed = [u64(0); max_blocks]
   for block in 0..max_blocks {
     passed[block] = if block < count { u64.max_value() } else { 0 }
   }
 
-  var planes = [[u64(0); max_blocks + 1]; group_size], readings = 0
+  var planes = [[u64(0); max_blocks + 1]; group_size]
   for group in 0..max_groups {
     readings = group + 1
     first = group * group_size
     for block in 0..=count {
-      direction.read_ahead(run, block * block_size)
-      bytes = direction.part(run, block * block_size, block_size)
+      run.read_ahead(direction, block * block_size)
+      bytes = run.read(direction, block * block_size, block_size, edit tally)
       for k in 0..group_size {
         planes[k][block] = masks.bitmask_x64(lane => bytes[lane] == @values[first + k])
       }
@@ -236,7 +242,7 @@ inline fn Sieve.sift_by_planes(
 
         if any == 0 {
           sifted.blocks = 0
-          return readings
+          return
         }
       }
     }
@@ -251,7 +257,6 @@ inline fn Sieve.sift_by_planes(
   }
 
   for block in 0..max_blocks { sifted.candidates[block] = direction.in_order(passed[block]) }
-  readings
 }
 
 // Returns the first candidate at or after a window, or `end` if there's none.

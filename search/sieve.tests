@@ -3,9 +3,10 @@ import random
 // Sifts once from the first window, and returns the result with the bytes examined.
 fn sift_text(pattern: [u8], direction: Direction, text: [u8], limits: Limits) -> (Sifted, Int) {
   sieve = Sieve(pattern, direction, pattern.size / 2)
-  var sifted = Sifted { candidates: [u64.max_value(); max_blocks] }
-  examined = sieve.sift(direction, direction.rest(text, sieve.start), 0, limits, edit sifted)
-  (sifted, examined)
+  var sifted = Sifted { candidates: [u64.max_value(); max_blocks] }, tally = Tally()
+  run = Span(text).rest(direction, sieve.start)
+  sieve.sift(direction, run, 0, limits, edit sifted, edit tally)
+  (sifted, tally.examined)
 }
 
 test "every match passes, nothing else passes if it's exact, and it keeps to its limits" (

@@ -8,6 +8,7 @@ import ./grams { Grams, sample_size }
 import ./plan { Plan, max_skip }
 import ./reader { Reader, max_waste }
 import ./sieve { Limits, Sifted, max_windows }
+import ./span { Tally }
 
 // The sieve passes this many windows in about the time of one jump by the bad-byte table.
 const long_skip = 1024
@@ -65,6 +66,9 @@ pub inline fn Search.new(
 
 // Finds the next few matches. The batch is only empty if there are no more.
 pub fn Search.next_batch(edit self) -> Batch {
+  // A second tally would hide reads from the count.
+  claim never uses Tally.new
+
   if @window > @last_window() { return Batch {} }
   batch = if @has_sifted_matches() { @pass_block() } else { @search_on() }
   if @plan.direction is :forward { batch } else { batch.mirrored(@last_window()) }
@@ -80,7 +84,7 @@ simd fn Search.search_on(edit self) -> Batch {
   }
 }
 
-pub fn Search.examined(self) -> Int { @text.examined }
+pub fn Search.examined(self) -> Int { @text.examined() }
 
 // This is negative if the pattern is longer than the text.
 fn Search.last_window(self) -> Int { @text.size() - @pattern.size }
@@ -91,7 +95,7 @@ inline fn Search.credit(self) -> Int {
   // It may borrow a little from the text that's left, but never the plain algorithm's share.
   spare = (reads_per_byte - plain_reads_per_byte) * (@text.size() - @window)
   loan = min(spare, plain_reads_per_byte * @pattern.size + 2 * max_windows)
-  reads_per_byte * (@window - @first_window) + loan - @text.examined
+  reads_per_byte * (@window - @first_window) + loan - @text.examined()
 }
 
 // How far to read ahead. It grows as the search goes on, so a search for one near match is quick.
@@ -172,9 +176,8 @@ inline fn Search.leap(edit self, direction: Direction, grams: Grams) -> Bool {
   size = @pattern.size
   longest = min(size, max_skip)
   skips = @plan.skips[..]
-  @window += @text.leap(direction, @window + size - 1, 1, longest, (sample, edit examined) => {
-    examined += 1
-    skips[sample[0]] == longest
+  @window += @text.leap(direction, @window + size - 1, 1, longest, (sample, edit tally) => {
+    skips[sample.byte(direction, 0, edit tally)] == longest
   })
 
   if @window > from { return true }
@@ -184,7 +187,7 @@ inline fn Search.leap(edit self, direction: Direction, grams: Grams) -> Bool {
     @window + lead,
     sample_size,
     lead + 1,
-    (sample, edit examined) => { grams.rule_out(sample, edit examined) },
+    (sample, edit tally) => grams.rule_out(sample, edit tally),
   )
 
   @next_leap = @window + if @window - from < max_windows { leap_pause } else { 1 }

@@ -78,7 +78,9 @@ test "a search for one match doesn't read far past it" {
 
 test "bytes that a long pattern lacks are mostly skipped" {
   buffer = with_gap(List.filled(100_000, u8(0)), 50_001, [1])
-  expect examined_by_pass(Searcher("0123456789".repeat(100).bytes), buffer) <= 100
+
+  // Each of the 100 stretches that the pattern could fill has to be looked at.
+  expect examined_by_pass(Searcher("0123456789".repeat(100).bytes), buffer) == 100
 }
 
 test "so is most of a text that has all of a long pattern's values" {
@@ -91,4 +93,11 @@ test "large awkward samples are linear" (seed: u64) {
   var rng = random.new(seed)
   sample = awkward_sample(edit rng, 50_000)
   check_linear(Searcher(sample.pattern), with_gap(sample.text, sample.gap, sample.pattern))
+}
+
+test "a leap counts a whole sample where it can't rule one out" {
+  // Each sample is in the pattern, so the lookup, the sample and the sieve's glance all count.
+  buffer = with_gap(List.filled(263, u8(0)), 0, [1])
+  pattern = concat([List.filled(100, u8(0)), [1], List.filled(99, u8(0))])
+  expect examined_by_pass(Searcher(pattern), buffer) == 1 + 48 + 1 + 2 * 64
 }
