@@ -18,6 +18,9 @@ const long_skip = 1024
 const reads_per_byte = 5
 const plain_reads_per_byte = 2
 
+// A leap that gets nowhere reads a byte and a sample, and has to leave one read for the table.
+const leap_price = 1 + sample_size + 1
+
 // Short leaps only disturb the sieve, so the search passes this many windows before it tries again.
 const leap_pause = 8192
 
@@ -171,7 +174,7 @@ inline fn Search.skip(edit self, direction: Direction) -> Bool {
 // Moves a long pattern on by its length while each window ends with a byte that it lacks, or else
 // while each ends with such a gram. Even strides let the memory be fetched ahead. Says if it moved.
 inline fn Search.leap(edit self, direction: Direction, grams: Grams) -> Bool {
-  if @window < @next_leap or @credit() <= sample_size { return false }
+  if @window < @next_leap or @credit() < leap_price { return false }
   from = @window
   size = @pattern.size
   longest = min(size, max_skip)

@@ -1,0 +1,61 @@
+// Ordinary searches seldom run out of credit, so these tests spend it first, and then check that
+// each shortcut keeps to what's left.
+
+import ./grams
+
+// Runs one step with each amount of credit that's near a shortcut's price. The step returns the
+// bytes that the plain algorithm would have read in its place.
+fn check_each_credit(
+  pattern: [u8],
+  text: [u8],
+  direction: Direction,
+  step: fn(edit Search) -> Int,
+) {
+  buffer = GapBuffer(text)
+  plan = Plan(pattern, direction)
+  grams = grams.of(pattern)
+  var search = Search(buffer, pattern, plan, grams, 0)
+  search.window = 600  // This lets it read ahead.
+  while search.credit() >= -1 {
+    if search.credit() < 1400 {
+      var trial = copy search
+      allowed = step(edit trial) + max(search.credit(), 0)
+      expect trial.examined() - search.examined() <= allowed
+    }
+
+    _ = search.text.byte(direction, 0)
+  }
+}
+
+fn zeros(count: Int) -> List<u8> { List.filled(count, u8(0)) }
+
+test "skipping spends no more than its credit, and the share of the windows that it passes" {
+  direction = each(Direction.all)
+  half = zeros(each(1, 20, 150))
+  pattern = concat([half, [each(0, 1)], half])
+  text = List.filled(2000, u8(each(0, 2)))
+  check_each_credit(pattern, text, direction, (edit search) => {
+    from = search.window
+    _ = search.skip(direction)
+    plain_reads_per_byte * (search.window - from)
+  })
+}
+
+test "comparing in bulk wastes no more than its credit" {
+  direction = each(Direction.all)
+  check_each_credit(List.filled(100, u8(1)), zeros(2000), direction, (edit search) => {
+    expect not search.try_window(direction)
+    1
+  })
+}
+
+test "following a run spends no more than its credit" {
+  direction = each(Direction.all)
+  unit = zeros(each(0, 32)) + [1]
+  text = unit.repeat(1980 / unit.size)
+  pattern = direction.part(text, 600, 2 * unit.size)
+  check_each_credit(pattern, text, direction, (edit search) => {
+    _ = search.count_repeats(direction)
+    0
+  })
+}
