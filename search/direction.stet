@@ -3,13 +3,28 @@
 // and reads through the methods here.
 
 import masks
+import ./model { is_common_length }
 
 pub type Direction = forward | backward
 
 pub const word_size = 8
 pub const block_size = 64
 
+// The bytes in the order that the search meets them, so that an offset is an index.
+pub spec fn Direction.view(self, bytes: [u8]) -> [u8] {
+  opaque
+
+  claim result.size == bytes.size
+  claim every i in 0..bytes.size {
+    result[i] == bytes[if self is :forward { i } else { bytes.size - 1 - i }]
+  }
+
+  if self is :forward { bytes } else { bytes.reversed() }
+}
+
 pub inline fn Direction.byte(self, bytes: [u8], offset: Int) -> u8 {
+  claim result == @view(bytes)[offset]
+
   match self {
     :forward => bytes[offset]
     :backward => bytes[bytes.size - 1 - offset]
@@ -18,14 +33,35 @@ pub inline fn Direction.byte(self, bytes: [u8], offset: Int) -> u8 {
 
 // The eight bytes from an offset on, with the first that the search meets in the lowest bits.
 pub inline fn Direction.word(self, bytes: [u8], offset: Int) -> u64 {
+  claim is_word_at(result, @view(bytes), offset)
+
   match self {
     :forward => bytes.load_le64(offset)
     :backward => bytes.load_be64(bytes.size - 8 - offset)
   }
 }
 
+pub spec fn is_word_at(word: u64, bytes: [u8], offset: Int) -> Bool {
+  0 <= offset <= bytes.size - word_size
+    and every k in 0..word_size { (word >> (8 * k)) & 0xff == bytes[offset + k] }
+}
+
+// Counts the bytes that two words have in common, from the lowest up.
+pub inline fn count_agreeing_bytes(a: u64, b: u64) -> Int {
+  claim 0 <= result <= word_size
+  claim every k in 0..word_size {
+    if k < result { (a >> (8 * k)) & 0xff == (b >> (8 * k)) & 0xff }
+  }
+
+  claim if result < word_size { (a >> (8 * result)) & 0xff != (b >> (8 * result)) & 0xff }
+
+  (a ^ b).trailing_zeros() / 8
+}
+
 // The bytes from an offset on.
 pub inline fn Direction.rest(self, bytes: [u8], offset: Int) -> [u8] {
+  claim @view(result) == @view(bytes)[offset..]
+
   match self {
     :forward => bytes[offset..]
     :backward => bytes[..bytes.size - offset]
@@ -34,6 +70,8 @@ pub inline fn Direction.rest(self, bytes: [u8], offset: Int) -> [u8] {
 
 // The `count` bytes from an offset on. They stay in the order that they have in memory.
 pub inline fn Direction.part(self, bytes: [u8], offset: Int, count: Int) -> [u8] {
+  claim @view(result) == @view(bytes)[offset..offset + count]
+
   match self {
     :forward => bytes[offset..offset + count]
     :backward => bytes[bytes.size - offset - count..bytes.size - offset]
@@ -43,6 +81,7 @@ pub inline fn Direction.part(self, bytes: [u8], offset: Int, count: Int) -> [u8]
 // Counts the bytes that two blocks have in common before the search meets a difference.
 pub inline fn Direction.count_agreeing(self, a: [u8], b: [u8]) -> Int {
   require a.size == block_size, b.size == block_size
+  claim is_common_length(@view(a), @view(b), result)
 
   differences = masks.bitmask_x64(lane => a[lane] != b[lane])
   match self {

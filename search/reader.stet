@@ -5,7 +5,8 @@
 
 import ../buffer { GapBuffer }
 import ./cycle { Cycle }
-import ./direction { Direction, block_size, word_size }
+import ./direction { Direction, block_size, count_agreeing_bytes, word_size }
+import ./model { agrees, is_common_length }
 import ./sieve { Limits, Sieve, Sifted }
 import ./span { Span, Tally }
 
@@ -18,7 +19,14 @@ const leaps_ahead = 16
 // `near` is the side of the gap that the search comes to first.
 pub type Reader { near: Span, far: Span, tally: Tally }
 
+// The whole text, in the order that the search meets it.
+pub spec fn Reader.view(self, direction: Direction) -> [u8] {
+  @near.view(direction) + @far.view(direction)
+}
+
 pub fn Reader.new(buffer: GapBuffer, direction: Direction) -> Reader {
+  claim result.view(direction) == direction.view(buffer.contents()) and result.examined() == 0
+
   (before, after) = (Span(buffer.before_gap()), Span(buffer.after_gap()))
   match direction {
     :forward => Reader { near: before, far: after, tally: Tally() }
@@ -31,11 +39,27 @@ pub fn Reader.size(self) -> Int { @near.size() + @far.size() }
 pub fn Reader.examined(self) -> Int { @tally.examined }
 
 pub inline fn Reader.byte(edit self, direction: Direction, offset: Int) -> u8 {
+  claim result == @view(direction)[offset]
+  claim @examined() == (old self).examined() + 1
+
   if offset < @near.size() {
     @near.byte(direction, offset, edit @tally)
   } else {
     @far.byte(direction, offset - @near.size(), edit @tally)
   }
+}
+
+pub spec fn is_first_difference(
+  text: [u8],
+  window: Int,
+  pattern: [u8],
+  start: Int,
+  end: Int,
+  offset: Int,
+) -> Bool {
+  start <= offset <= end <= pattern.size
+    and agrees(text, window, pattern, start, offset)
+    and (offset == end or text[window + offset] != pattern[offset])
 }
 
 // Lays the pattern over the text at `window`, and returns the first of its offsets in start..end
@@ -49,6 +73,11 @@ pub inline fn Reader.first_difference(
   end: Int,
 ) -> Int {
   require end <= pattern.size
+  spec seen = direction.view(pattern)
+  claim if 0 <= window <= @size() - pattern.size and 0 <= start <= end {
+    is_first_difference(@view(direction), window, seen, start, end, result)
+      and @examined() == (old self).examined() + min(result + 1, end) - start
+  }
 
   for offset in start..end {
     if @byte(direction, window + offset) != direction.byte(pattern, offset) { return offset }
@@ -67,10 +96,30 @@ pub inline fn Reader.first_difference_in_bulk(
   end: Int,
 ) -> Int {
   require start <= end <= pattern.size, window + end <= @size()
+  spec seen = direction.view(pattern)
+  claim if 0 <= window <= @size() - pattern.size and 0 <= start {
+    is_first_difference(@view(direction), window, seen, start, end, result)
+      and @examined() <= (old self).examined() + result - start + max_waste
+  }
 
   // This runs once for each side of the gap that the range lies on.
   var offset = start
   while offset < end {
+    invariant if 0 <= window <= @size() - pattern.size and 0 <= start {
+      agrees(@view(direction), window, seen, start, offset)
+    }
+
+    spec sides = if offset == start {
+      0
+    } else if offset < end and window + offset == @near.size() {
+      1
+    } else {
+      2
+    }
+
+    invariant start <= offset <= end and (sides < 2 or offset == end)
+    invariant @examined()
+      <= (old self).examined() + offset - start + sides * (word_size + block_size)
     decreases end - offset
 
     run = @run(direction, window + offset)
@@ -143,6 +192,7 @@ pub inline fn Reader.sift(
 // The text from an offset up to the gap, or up to the end if it's past the gap.
 inline fn Reader.run(self, direction: Direction, offset: Int) -> Span {
   claim if offset < @size() { result.size() > 0 }
+  claim result.view(direction) == @view(direction)[offset..offset + result.size()]
 
   if offset < @near.size() {
     @near.rest(direction, offset)
@@ -153,7 +203,11 @@ inline fn Reader.run(self, direction: Direction, offset: Int) -> Span {
 
 inline fn count_agreeing(direction: Direction, run: Span, pattern: [u8], edit tally: Tally) -> Int {
   require run.size() == pattern.size
+  claim is_common_length(run.view(direction), direction.view(pattern), result)
+  claim tally.examined <= old tally.examined + result + word_size + block_size
 
+  spec (text, seen) = (run.view(direction), direction.view(pattern))
+  spec var covered = 0
   size = run.size()
   var agreed = 0
   if size < word_size {
@@ -165,23 +219,72 @@ inline fn count_agreeing(direction: Direction, run: Span, pattern: [u8], edit ta
     agreed
   } else if size < block_size {
     count_by_pieces(size, word_size, at => {
-      (run.word(direction, at, edit tally) ^ direction.word(pattern, at)).trailing_zeros() / 8
+      invariant 0 <= covered and at == min(covered, size - word_size) and covered < size
+      invariant every k in 0..covered { text[k] == seen[k] }
+      invariant tally.examined == old tally.examined + covered
+
+      spec covered += word_size
+      compare_word(direction, run, pattern, at, edit tally)
     })
   } else {
     // Most differences come early, and a word finds those with less waste.
-    difference = run.word(direction, 0, edit tally) ^ direction.word(pattern, 0)
-    if difference != 0 { return difference.trailing_zeros() / 8 }
+    agreed = compare_word(direction, run, pattern, 0, edit tally)
+    if agreed < word_size { return agreed }
     count_by_pieces(size, block_size, at => {
-      direction.count_agreeing(
-        run.read(direction, at, block_size, edit tally),
-        direction.part(pattern, at, block_size),
-      )
+      invariant 0 <= covered and at == min(covered, size - block_size) and covered < size
+      invariant every k in 0..covered { text[k] == seen[k] }
+      invariant tally.examined == old tally.examined + word_size + covered
+
+      spec covered += block_size
+      compare_block(direction, run, pattern, at, edit tally)
     })
   }
 }
 
+spec fn agrees_for(a: [u8], b: [u8], at: Int, width: Int, length: Int) -> Bool {
+  0 <= at
+    and at + width <= min(a.size, b.size)
+    and 0 <= length <= width
+    and (every k in at..at + length { a[k] == b[k] })
+    and (length == width or a[at + length] != b[at + length])
+}
+
+inline fn compare_word(
+  direction: Direction,
+  run: Span,
+  pattern: [u8],
+  at: Int,
+  edit tally: Tally,
+) -> Int {
+  claim agrees_for(run.view(direction), direction.view(pattern), at, word_size, result)
+  claim tally.examined == old tally.examined + word_size
+
+  agreed = count_agreeing_bytes(run.word(direction, at, edit tally), direction.word(pattern, at))
+  prove every k in 0..agreed {
+    run.view(direction)[at + k] == direction.view(pattern)[at + k]
+  }
+
+  agreed
+}
+
+inline fn compare_block(
+  direction: Direction,
+  run: Span,
+  pattern: [u8],
+  at: Int,
+  edit tally: Tally,
+) -> Int {
+  claim agrees_for(run.view(direction), direction.view(pattern), at, block_size, result)
+  claim tally.examined == old tally.examined + block_size
+
+  direction.count_agreeing(
+    run.read(direction, at, block_size, edit tally),
+    direction.part(pattern, at, block_size),
+  )
+}
+
 // `count_at` counts what agrees in one piece. The last piece may overlap the one before it.
-inline fn count_by_pieces(size: Size, width: Size, count_at: fn(Size) -> Int) -> Int {
+inline fn count_by_pieces(size: Size, width: Size, count_at: fn(Int) -> Int) -> Int {
   require 0 < width <= size
 
   var at: Size = 0

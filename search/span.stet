@@ -1,7 +1,7 @@
 // The search only holds the text as spans, whose bytes are private to this module. `Span.read` is
 // the one way to get them out, and it counts them, so no read can be left out of the count.
 
-import ./direction { Direction, word_size }
+import ./direction { Direction, is_word_at, word_size }
 
 // The bytes that have been read, counting a byte again each time.
 pub type Tally { pub readonly examined: Int }
@@ -10,6 +10,8 @@ pub fn Tally.new() -> Tally { Tally { examined: 0 } }
 
 // Bytes that are next to each other in memory.
 pub type Span { bytes: [u8] }
+
+pub spec fn Span.view(self, direction: Direction) -> [u8] { direction.view(@bytes) }
 
 pub inline fn Span.new(bytes: [u8]) -> Span { Span { bytes } }
 
@@ -24,6 +26,7 @@ pub inline fn Span.read(
   edit tally: Tally,
 ) -> [u8] {
   claim tally.examined == old tally.examined + result.size
+  claim direction.view(result) == @view(direction)[offset..offset + count]
 
   tally.examined += count
   direction.part(@bytes, offset, count)
@@ -31,21 +34,27 @@ pub inline fn Span.read(
 
 pub inline fn Span.byte(self, direction: Direction, offset: Int, edit tally: Tally) -> u8 {
   claim tally.examined == old tally.examined + 1
+  claim result == @view(direction)[offset]
 
   @read(direction, offset, 1, edit tally)[0]
 }
 
 pub inline fn Span.word(self, direction: Direction, offset: Int, edit tally: Tally) -> u64 {
   claim tally.examined == old tally.examined + word_size
+  claim is_word_at(result, @view(direction), offset)
 
   direction.word(@read(direction, offset, word_size, edit tally), 0)
 }
 
 pub inline fn Span.rest(self, direction: Direction, offset: Int) -> Span {
+  claim result.view(direction) == @view(direction)[offset..]
+
   Span { bytes: direction.rest(@bytes, offset) }
 }
 
 pub inline fn Span.part(self, direction: Direction, offset: Int, count: Int) -> Span {
+  claim result.view(direction) == @view(direction)[offset..offset + count]
+
   Span { bytes: direction.part(@bytes, offset, count) }
 }
 
