@@ -16,3 +16,14 @@ pub spec fn is_common_length(a: [u8], b: [u8], length: Int) -> Bool {
     and (every k in 0..length { a[k] == b[k] })
     and (length == a.size or a[length] != b[length])
 }
+
+// Each byte in start..end equals the one that's a period before it.
+pub spec fn repeats(bytes: [u8], period: Int, start: Int, end: Int) -> Bool {
+  0 < period <= start
+    and end <= bytes.size
+    and every i in start..end { bytes[i] == bytes[i - period] }
+}
+
+pub spec fn has_period(bytes: [u8], period: Int) -> Bool {
+  repeats(bytes, period, period, bytes.size)
+}

@@ -4,6 +4,7 @@
 import ./cycle { Cycle, max_period }
 import ./direction { Direction, block_size }
 import ./sieve { Sieve }
+import ./suffix { Suffix, greatest_suffix }
 
 // The bad-byte table holds no longer move than this, which keeps it small.
 pub const max_skip = 0xffff
@@ -51,8 +52,8 @@ pub fn Plan.new(pattern: [u8], direction: Direction) -> Plan {
 
   // Of the greatest suffixes under two opposite orders, the shorter begins at a critical cut.
   var examined = 0
-  rising = greatest_suffix(pattern, direction, (a, b) => a < b, edit examined)
-  falling = greatest_suffix(pattern, direction, (a, b) => a > b, edit examined)
+  rising = greatest_suffix(pattern, direction, :rising, edit examined)
+  falling = greatest_suffix(pattern, direction, :falling, edit examined)
   right = if rising.start > falling.start { rising } else { falling }
   cut = right.start
 
@@ -89,38 +90,6 @@ fn telling_offset(size: Int, cut: Int, skips: [u16; 256], counts: [u16; 256]) ->
   }
 
   offset
-}
-
-type Suffix { start: Int, period: Int }
-
-// Finds the suffix that sorts last, in fewer than two comparisons for each byte.
-fn greatest_suffix(
-  pattern: [u8],
-  direction: Direction,
-  is_less: fn(u8, u8) -> Bool,
-  edit examined: Int,
-) -> Suffix {
-  // The suffix at `rival` agrees with the best one so far for `agreed` bytes.
-  var start = 0, period = 1, rival = 1, agreed = 0
-  while rival + agreed < pattern.size {
-    invariant 0 <= start < rival and 0 <= agreed < period <= rival - start
-    decreases (pattern.size - start, pattern.size - rival - agreed)
-
-    best_byte = direction.byte(pattern, start + agreed)
-    rival_byte = direction.byte(pattern, rival + agreed)
-    examined += 1
-    if rival_byte == best_byte {
-      agreed += 1
-      if agreed == period { (rival, agreed) = (rival + period, 0) }
-    } else if is_less(rival_byte, best_byte) {
-      (rival, agreed) = (rival + agreed + 1, 0)
-      period = rival - start
-    } else {
-      (start, period, rival, agreed) = (rival, 1, rival + 1, 0)
-    }
-  }
-
-  Suffix { start, period }
 }
 
 fn left_part_repeats(

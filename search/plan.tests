@@ -1,7 +1,7 @@
 // The shortest repetition across a cut, straight from its definition.
 fn local_period(pattern: [u8], cut: Int) -> Int {
   var period = 1
-  while not repeats(pattern[max(cut - period, 0)..min(cut + period, pattern.size)], period) {
+  while not is_period(pattern[max(cut - period, 0)..min(cut + period, pattern.size)], period) {
     period += 1
   }
 
@@ -10,11 +10,11 @@ fn local_period(pattern: [u8], cut: Int) -> Int {
 
 fn shortest_period(pattern: [u8]) -> Int {
   var period = 1
-  while not repeats(pattern, period) { period += 1 }
+  while not is_period(pattern, period) { period += 1 }
   period
 }
 
-fn repeats(bytes: [u8], period: Int) -> Bool {
+fn is_period(bytes: [u8], period: Int) -> Bool {
   period >= bytes.size or bytes[period..] == bytes[..bytes.size - period]
 }
 
