@@ -1,10 +1,10 @@
 // Prepares a pattern for searching in one direction, by Crochemore and Perrin's two-way algorithm.
 // "Left" and "right" are as that direction sees the pattern.
 
+import ./cut { Cut }
 import ./cycle { Cycle, max_period }
 import ./direction { Direction, block_size }
 import ./sieve { Sieve }
-import ./suffix { Suffix, greatest_suffix }
 
 // The bad-byte table holds no longer move than this, which keeps it small.
 pub const max_skip = 0xffff
@@ -50,17 +50,8 @@ pub fn Plan.new(pattern: [u8], direction: Direction) -> Plan {
     }
   }
 
-  // Of the greatest suffixes under two opposite orders, the shorter begins at a critical cut.
   var examined = 0
-  rising = greatest_suffix(pattern, direction, :rising, edit examined)
-  falling = greatest_suffix(pattern, direction, :falling, edit examined)
-  right = if rising.start > falling.start { rising } else { falling }
-  cut = right.start
-
-  // If the left part keeps to the right part's period, that's the whole pattern's. Otherwise the
-  // pattern's period is longer than either part, and it's enough to know that.
-  is_periodic = left_part_repeats(pattern, direction, right, edit examined)
-  shift = if is_periodic { right.period } else { max(cut, pattern.size - cut) + 1 }
+  Cut { at: cut, shift, is_periodic } = Cut(pattern, direction, edit examined)
   overlap = if is_periodic { pattern.size - shift } else { 0 }
   cycle = if is_periodic and shift <= max_period { Cycle(pattern, direction, shift) } else { none }
 
@@ -90,20 +81,4 @@ fn telling_offset(size: Int, cut: Int, skips: [u16; 256], counts: [u16; 256]) ->
   }
 
   offset
-}
-
-fn left_part_repeats(
-  pattern: [u8],
-  direction: Direction,
-  right: Suffix,
-  edit examined: Int,
-) -> Bool {
-  for offset in 0..right.start {
-    examined += 1
-    if direction.byte(pattern, offset) != direction.byte(pattern, offset + right.period) {
-      return false
-    }
-  }
-
-  true
 }
