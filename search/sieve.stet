@@ -64,31 +64,107 @@ pub type Sieve {
   // Whether the probes, and the values, cover every byte of the pattern.
   is_glance_exact: Bool,
   are_planes_exact: Bool,
+
+  // The pattern, as the sieve's direction sees it.
+  pub readonly pattern: ProofOnly<List<u8>>,
 }
+  claim @start + min(@pattern.size, block_size) <= @pattern.size
+  claim are_slots_right(@values, @offsets, @segment())
+  claim if @are_planes_exact {
+    @pattern.size <= block_size and has_all(@offsets, @pattern.size, 0)
+  }
+  claim @pattern.size == 0 or every probe in @probes {
+    probe.offset < @segment().size and @segment()[probe.offset] == probe.value
+  }
+  claim if @is_glance_exact {
+    every at in 0..@pattern.size { at == @probes[0].offset or at == @probes[1].offset }
+  }
 
 data Probe { offset: Lane64, value: u8 }
 
+spec fn Sieve.segment(self) -> [u8] {
+  @pattern[min(@start, @pattern.size)..min(@start + block_size, @pattern.size)]
+}
+
+// The segment has each slot's value at each of its offsets, and the empty slots come last.
+spec fn are_slots_right(
+  values: [u8; max_values],
+  offsets: [u64; max_values],
+  segment: [u8],
+) -> Bool {
+  every slot in 0..max_values {
+    (every at in 0..block_size {
+      if has_bit(offsets[slot], at) { at < segment.size and segment[at] == values[slot] }
+    })
+      and every later in slot..max_values {
+        if offsets[slot] == 0 { offsets[later] == 0 }
+      }
+  }
+}
+
+// Each of the first `size` offsets is in some slot, or else in `left`.
+spec fn has_all(offsets: [u64; max_values], size: Int, left: u64) -> Bool {
+  every at in 0..size {
+    has_bit(left, at) or any slot in 0..max_values { has_bit(offsets[slot], at) }
+  }
+}
+
 // `center` is the offset in the pattern that the segment should surround.
 pub fn Sieve.new(pattern: [u8], direction: Direction, center: Int) -> Sieve {
+  claim result.pattern == direction.view(pattern)
+
   size = min(pattern.size, block_size)
   start = (center - size / 2).clamp(0, pattern.size - size)
   var segment = [u8(0); block_size]
   segment[..size].copy_from(direction.part(pattern, start, size))
   if direction is :backward { segment[..size].reverse() }
+  spec seen = direction.view(pattern)[start..start + size]
+  prove every at in 0..size { segment[at] == seen[at] }
 
   var values = [u8(0); max_values], offsets = [u64(0); max_values]
   var ranks = [Int.max_value(); max_values], value_count = 0
   var left: u64 = if size == 0 { 0 } else { u64.max_value() >> (block_size - size) }
+  prove every k in 0..block_size { has_bit(left, k) == (k < size) }
   for at, value in segment {
+    invariant every k in 0..block_size {
+      if has_bit(left, k) { at <= k < size }
+    }
+
+    invariant 0 <= value_count <= min(at, size) and are_slots_right(values, offsets, seen)
+    invariant every slot in 0..max_values {
+      (offsets[slot] == 0) == (slot >= value_count)
+        and (ranks[slot] == Int.max_value()) == (slot >= value_count)
+    }
+
+    invariant if value_count <= max_values { has_all(offsets, size, left) }
+    invariant if size == 2 { left + offsets[0] + offsets[1] == 0b11 }
+
     if left == 0 { break }
     if (left >> at) & 1 == 0 { continue }
-    places = left & masks.bitmask_x64(lane => segment[lane] == value)
+    lanes = masks.bitmask_x64(lane => segment[lane] == value)
+    places = left & lanes
+    prove every k in 0..block_size {
+      has_bit(places, k) == (has_bit(left, k) and segment[k] == value)
+    }
+
+    prove every k in 0..block_size {
+      has_bit(left & ~places, k) == (has_bit(left, k) and not has_bit(places, k))
+    }
+
+    prove has_bit(places, at) and (left & ~places) + places == left
     left &= ~places
     value_count += 1
 
     // This is an insertion sort that keeps the lowest ranks.
     rank = places.count_ones() + commonness(value)
+    spec (old_values, old_offsets, old_ranks) = (values, offsets, ranks)
+    spec var place = max_values
     for slot in reverse 0..max_values {
+      invariant place == slot
+      invariant is_inserted(values, old_values, value, slot)
+      invariant is_inserted(offsets, old_offsets, places, slot)
+      invariant is_inserted(ranks, old_ranks, rank, slot)
+
       if ranks[slot] <= rank { break }
       if slot + 1 < max_values {
         (values[slot + 1], offsets[slot + 1], ranks[slot + 1]) =
@@ -96,9 +172,17 @@ pub fn Sieve.new(pattern: [u8], direction: Direction, center: Int) -> Sieve {
       }
 
       (values[slot], offsets[slot], ranks[slot]) = (value, places, rank)
+      spec place = slot
+    }
+
+    prove place < value_count
+    prove if place < max_values { offsets[place] == places }
+    prove every slot in 0..max_values - 1 {
+      offsets[if slot < place { slot } else { slot + 1 }] == old_offsets[slot]
     }
   }
 
+  prove every k in 0..block_size { not has_bit(left, k) }
   second = if value_count > 1 { 1 } else { 0 }
   (a, b) = if size == 0 {
     (0, 0)
@@ -106,6 +190,7 @@ pub fn Sieve.new(pattern: [u8], direction: Direction, center: Int) -> Sieve {
     (offsets[0].trailing_zeros(), offsets[second].bit_width() - 1)
   }
 
+  prove size == 0 or has_bit(offsets[0], a) and has_bit(offsets[second], b)
   Sieve {
     start,
     values,
@@ -113,6 +198,14 @@ pub fn Sieve.new(pattern: [u8], direction: Direction, center: Int) -> Sieve {
     probes: [Probe { offset: a, value: segment[a] }, Probe { offset: b, value: segment[b] }],
     is_glance_exact: size <= 2,
     are_planes_exact: size == pattern.size and value_count <= max_values,
+    pattern: proof_only(direction.view(pattern)),
+  }
+}
+
+// `now` is `before` with an item put in at a place, and without whichever item that pushed out.
+spec fn is_inserted<T: Exact>(now: [T], before: [T], item: T, place: Int) -> Bool {
+  now.size == before.size and place >= 0 and every i in 0..now.size {
+    identical(now[i], if i < place { before[i] } else if i == place { item } else { before[i - 1] })
   }
 }
 
