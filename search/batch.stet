@@ -2,7 +2,7 @@
 // The ranges of these types let the compiler drop the guards from the caller's loop.
 
 import ./cycle { max_period }
-import ./sieve { max_windows }
+import ./sifted { max_windows }
 
 pub type Step = Int where -max_period <= it <= max_period
 pub type RunLength = Int where 0 <= it <= max_windows

@@ -90,10 +90,23 @@ pub inline fn Direction.count_agreeing(self, a: [u8], b: [u8]) -> Int {
   }
 }
 
+// Takes a bit for each byte of a block, in the order that those have in memory.
+pub spec fn Direction.has_bit(self, bits: u64, offset: Int) -> Bool {
+  has_bit(bits, if self is :forward { offset } else { 63 - offset })
+}
+
 // Takes a bit for each byte of two neighboring blocks, in the order that those have in memory, and
 // returns the bits for the block that begins at an offset in the first.
 pub inline fn Direction.bits_from(self, near: u64, far: u64, offset: Int) -> u64 {
   require 0 <= offset < block_size
+  claim every k in 0..block_size {
+    @has_bit(result, k)
+      == if k + offset < block_size {
+        @has_bit(near, k + offset)
+      } else {
+        @has_bit(far, k + offset - block_size)
+      }
+  }
 
   match self {
     :forward => (near >> offset) | ((far <<% 1) <<% (63 - offset))
@@ -103,6 +116,9 @@ pub inline fn Direction.bits_from(self, near: u64, far: u64, offset: Int) -> u64
 
 // Reorders a block's bits so that the first that the search meets is the lowest.
 pub inline fn Direction.in_order(self, bits: u64) -> u64 {
+  claim every k in 0..block_size { has_bit(result, k) == @has_bit(bits, k) }
+  claim (result == 0) == (bits == 0)
+
   match self {
     :forward => bits
     :backward => bits.reverse_bits()

@@ -7,7 +7,8 @@ import ../buffer { GapBuffer }
 import ./cycle { Cycle }
 import ./direction { Direction, block_size, count_agreeing_bytes, word_size }
 import ./model { agrees, is_common_length }
-import ./sieve { Limits, Sieve, Sifted }
+import ./sieve { Limits, Sieve }
+import ./sifted { Sifted }
 import ./span { Span, Tally }
 
 // The most that one call of `first_difference_in_bulk` reads beyond what it needs to.

@@ -7,10 +7,8 @@
 
 import masks { Lane64 }
 import ./direction { Direction, block_size }
+import ./sifted { Sifted, max_blocks, max_windows }
 import ./span { Span, Tally }
-
-const max_blocks = 32
-pub const max_windows = max_blocks * block_size
 
 // One reading of the text makes this many planes.
 const group_size = 4
@@ -24,21 +22,6 @@ const min_blocks = 3
 const clear_stretch = 1024
 
 type BlockCount = Int where min_blocks <= it <= max_blocks
-
-// The windows in start..end that passed.
-pub data Sifted {
-  start: Size = 0,
-  end: Size = 0,
-
-  // A bit for each block of 64 windows that has a candidate.
-  blocks: u32 = 0,
-
-  // A bit for each window of those blocks, from the lowest up. The other blocks' words are stale.
-  candidates: [u64; max_blocks] = [0; max_blocks],
-
-  // Every byte of the pattern was tested, so each candidate is a match.
-  is_exact: Bool = false,
-}
 
 pub data Limits {
   windows: Int,
@@ -350,27 +333,4 @@ inline fn Sieve.sift_by_planes(
   }
 
   for block in 0..max_blocks { sifted.candidates[block] = direction.in_order(passed[block]) }
-}
-
-// Returns the first candidate at or after a window, or `end` if there's none.
-pub inline fn Sifted.next_candidate(self, window: Int) -> Int {
-  require @start <= window < @end
-
-  offset: Size = window - @start
-  block = offset / block_size
-  nearby = @candidates[block] >> (offset % block_size)
-  if (@blocks >> block) & 1 == 1 and nearby != 0 { return window + nearby.trailing_zeros() }
-  later = @blocks >> block >> 1
-  if later == 0 { return @end }
-  next = block + 1 + later.trailing_zeros()
-  @start + next * block_size + @candidates[next].trailing_zeros()
-}
-
-// Removes the first block that has candidates, and returns its first window and their bits.
-pub inline fn Sifted.pop_block(edit self) -> (Size, u64) {
-  require @blocks != 0
-
-  block = @blocks.trailing_zeros()
-  @blocks &= @blocks - 1
-  (@start + block * block_size, @candidates[block])
 }

@@ -7,7 +7,8 @@ import ./direction { Direction, block_size }
 import ./grams { Grams, sample_size }
 import ./plan { Plan, max_skip }
 import ./reader { Reader, max_waste }
-import ./sieve { Limits, Sifted, max_windows }
+import ./sieve { Limits }
+import ./sifted { Sifted, max_windows }
 import ./span { Tally }
 
 // The sieve passes this many windows in about the time of one jump by the bad-byte table.
