@@ -1,9 +1,10 @@
 // Prepares a pattern for searching in one direction, by Crochemore and Perrin's two-way algorithm.
 // "Left" and "right" are as that direction sees the pattern.
 
-import ./cut { Cut }
+import ./cut { Cut, has_no_period_below, is_critical }
 import ./cycle { Cycle, max_period }
 import ./direction { Direction, block_size }
+import ./model { has_period }
 import ./sieve { Sieve }
 
 // The bad-byte table holds no longer move than this, which keeps it small.
@@ -35,8 +36,41 @@ pub type Plan {
   // The comparisons and lookups that preparing took.
   pub readonly examined: Int,
 } where shift > 0
+  claim if @pattern().size == 0 {
+    @cut == 0 and @shift == 1 and @overlap == 0 and @cycle is none
+  } else {
+    is_critical(@pattern(), @cut)
+      and has_no_period_below(@pattern(), @shift)
+      and 0 <= @cut < @shift <= @pattern().size
+      and (@is_periodic() or @overlap == 0 and 2 * @shift > @pattern().size)
+  }
+  claim if @cycle is some(cycle) {
+    @is_periodic()
+      and @shift <= max_period
+      and 0 <= @overlap
+      and cycle.direction == @direction
+      and cycle.unit == @pattern()[@overlap..]
+  }
+  claim are_safe_skips(@skips, @pattern(), 0)
+  claim 0 <= @examined <= 7 * @pattern().size
+
+// The pattern that it was made for, as its direction sees it.
+pub spec fn Plan.pattern(self) -> [u8] { @sieve.pattern }
+
+pub spec fn Plan.is_periodic(self) -> Bool {
+  @overlap == @pattern().size - @shift and has_period(@pattern(), @shift)
+}
+
+// The pattern has no byte nearer to its end than that byte's skip, apart from its last `from`
+// bytes.
+pub spec fn are_safe_skips(skips: [u16; 256], pattern: [u8], from: Int) -> Bool {
+  (every skip in skips { skip <= pattern.size })
+    and every at in 0..pattern.size - max(from, 0) { skips[pattern[at]] <= pattern.size - 1 - at }
+}
 
 pub fn Plan.new(pattern: [u8], direction: Direction) -> Plan {
+  claim result.direction == direction and result.pattern() == direction.view(pattern)
+
   if pattern.is_empty() {
     return Plan {
       direction,
@@ -58,6 +92,9 @@ pub fn Plan.new(pattern: [u8], direction: Direction) -> Plan {
   longest = min(pattern.size, max_skip)
   var skips = [u16(longest); 256], counts = [u16(0); 256]
   for distance in reverse 0..longest {
+    invariant are_safe_skips(skips, direction.view(pattern), distance)
+    invariant every skip in skips { skip <= longest }
+
     byte = direction.byte(pattern, pattern.size - 1 - distance)
     skips[byte] = u16(distance)
     counts[byte] += 1
