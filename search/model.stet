@@ -27,3 +27,31 @@ pub spec fn repeats(bytes: [u8], period: Int, start: Int, end: Int) -> Bool {
 pub spec fn has_period(bytes: [u8], period: Int) -> Bool {
   repeats(bytes, period, period, bytes.size)
 }
+
+// The byte-by-byte search: each position from `from` on where the pattern is, in rising order.
+pub spec fn matches_from(text: [u8], pattern: [u8], from: Int) -> [Int] {
+  decreases text.size + 1 - from
+
+  if from + pattern.size > text.size { return [] }
+  later = matches_from(text, pattern, from + 1)
+  if appears_at(text, pattern, from) { [from] + later } else { later }
+}
+
+pub spec fn has_no_match(text: [u8], pattern: [u8], start: Int, end: Int) -> Bool {
+  every window in start..end { not appears_at(text, pattern, window) }
+}
+
+// The pattern's first `count` bytes are at this window, though the rest may not even fit.
+pub spec fn begins_at(text: [u8], pattern: [u8], window: Int, count: Int) -> Bool {
+  0 <= window
+    and 0 <= count <= min(pattern.size, text.size - window)
+    and every k in 0..count { text[window + k] == pattern[k] }
+}
+
+pub proof fn pass_over(text: [u8], pattern: [u8], start: Int, end: Int) {
+  require start <= end, has_no_match(text, pattern, start, end)
+  decreases end - start
+  claim matches_from(text, pattern, start) == matches_from(text, pattern, end)
+
+  if start < end { pass_over(text, pattern, start + 1, end) }
+}
