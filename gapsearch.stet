@@ -10,17 +10,20 @@ import ./buffer
 import ./search/grams { Grams }
 import ./search/matches
 import ./search/plan { Plan }
-import ./search/two_way { Search }
+import ./search/two_way { Search, are_prepared }
 
 pub type GapBuffer = buffer.GapBuffer
 pub type Matches = matches.Matches
 
 // A pattern that's ready to search for. It isn't tied to a buffer, so it can be kept across edits.
 pub type Searcher { pub readonly pattern: List<u8>, forward: Plan, backward: Plan, grams: Grams? }
+  claim @forward.direction is :forward and are_prepared(@pattern, @forward, @grams)
+  claim @backward.direction is :backward and are_prepared(@pattern, @backward, @grams)
 
 pub fn Searcher.new(take pattern: List<u8>) -> Searcher {
   claim never allocates
   claim terminates
+  claim result.pattern == pattern
 
   forward = Plan(pattern, :forward)
   backward = Plan(pattern, :backward)

@@ -1,5 +1,5 @@
 import masks
-import ./batch { RunLength, Step }
+import ./batch { RunLength, Step, bit_list, run_list }
 import ./two_way { Search }
 
 // A search in progress, which yields the position of each match's first byte. It borrows the buffer
@@ -13,14 +13,30 @@ pub type Matches {
   count: RunLength = 0,
   bits: u64 = 0,
 }
+  claim @search.is_valid() and (@count == 0 or @bits == 0)
 
-pub fn of(take search: Search) -> Matches { Matches { search } }
+// The matches that it has yet to yield, in order.
+pub spec fn Matches.remaining(self) -> [Int] {
+  run_list(@origin, @step, @count) + bit_list(@origin, @step, @bits) + @search.remaining()
+}
+
+pub fn of(take search: Search) -> Matches {
+  proved require search.is_valid()
+  claim result.remaining() == search.remaining()
+
+  Matches { search }
+}
 
 pub Matches is Iterator {
   // This is inlined in the caller's loop, which only makes a call when a batch runs out.
   inline fn next(edit self) -> Int? {
     claim never allocates
     claim terminates
+    claim if result is some(at) {
+      (old self).remaining() == [at] + @remaining()
+    } else {
+      (old self).remaining() == [] and @remaining() == []
+    }
 
     if @count == 0 {
       if @bits == 0 {

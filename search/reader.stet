@@ -4,10 +4,10 @@
 // It has to be the direction that the reader was made for.
 
 import ../buffer { GapBuffer }
-import ./cycle { Cycle }
+import ./cycle { Cycle, is_cycle_of }
 import ./direction { Direction, block_size, count_agreeing_bytes, word_size }
-import ./model { agrees, is_common_length }
-import ./sieve { Limits, Sieve }
+import ./model { agrees, has_no_match, is_common_length }
+import ./sieve { Limits, Sieve, verdict_in_text }
 import ./sifted { Sifted }
 import ./span { Span, Tally }
 
@@ -147,6 +147,13 @@ pub inline fn Reader.follow(
   cycle: Cycle,
   limit: Int,
 ) -> Int {
+  claim 0 <= result <= max(limit, 0)
+  claim if direction == cycle.direction {
+    is_cycle_of(@view(direction)[offset..], cycle.unit, result)
+  }
+
+  claim (old self).examined() <= @examined() <= (old self).examined() + 2 * max(limit, 0)
+
   cycle.follow(direction, @run(direction, offset), limit, edit @tally)
 }
 
@@ -184,9 +191,52 @@ pub inline fn Reader.sift(
   limits: Limits,
   edit sifted: Sifted,
 ) -> Bool {
+  spec text = (old self).view(direction)
+  spec pattern = sieve.pattern
+  claim result or identical(sifted, old sifted) and @examined() == (old self).examined()
+  claim if result {
+    sifted.is_valid()
+      and window <= sifted.start < sifted.end <= window + limits.windows
+      and limits.credit >= 0
+      and (old self).examined()
+        <= @examined()
+        <= (old self).examined() + 2 * (sifted.start - window) + limits.credit
+  }
+
+  claim if result and pattern.size > 0 {
+    every other in window..sifted.end {
+      if sifted.has(other) {
+        not sifted.is_exact or appears_at(text, pattern, other)
+      } else {
+        not appears_at(text, pattern, other)
+      }
+    }
+  }
+
   run = @run(direction, window + sieve.start)
   if not sieve.has_room(run, limits) { return false }
   sieve.sift(direction, run, window, limits, edit sifted, edit @tally)
+  prove every other in window..sifted.end {
+    pattern.size == 0
+      or if sifted.has(other) {
+        not sifted.is_exact or appears_at(text, pattern, other)
+      } else {
+        not appears_at(text, pattern, other)
+      }
+  } by {
+    if pattern.size > 0 {
+      verdict_in_text(
+        sieve,
+        text,
+        run.view(direction),
+        window,
+        other,
+        sifted.has(other),
+        sifted.is_exact,
+      )
+    }
+  }
+
   true
 }
 

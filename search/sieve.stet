@@ -217,7 +217,11 @@ pub spec fn Sieve.may_match(self, run: [u8], at: Int) -> Bool {
 
 // What's promised of a window that passed, or that didn't.
 pub spec fn Sieve.is_verdict(self, run: [u8], at: Int, has_passed: Bool, is_exact: Bool) -> Bool {
-  if has_passed { not is_exact or appears_at(run, @pattern, at) } else { not @may_match(run, at) }
+  if has_passed {
+    not is_exact or @start == 0 and appears_at(run, @pattern, at)
+  } else {
+    not @may_match(run, at)
+  }
 }
 
 // Says whether one block can be sifted. `run` is the text from the first window's segment on.

@@ -2,11 +2,13 @@
 // by the offset of its first byte.
 
 import ../buffer { GapBuffer }
-import ./batch { Batch }
+import ./batch { Batch, mirror }
 import ./direction { Direction, block_size }
-import ./grams { Grams, sample_size }
+import ./grams { Grams, min_pattern_size, sample_size }
+import ./model { agrees, begins_at, has_no_match, matches_from, pass_over }
 import ./plan { Plan, max_skip }
-import ./reader { Reader, max_waste }
+import ./proofs/moves
+import ./reader { Reader, is_first_difference, max_waste }
 import ./sieve { Limits }
 import ./sifted { Sifted, max_windows }
 import ./span { Tally }
@@ -50,6 +52,88 @@ pub type Search {
   // candidates there are.
   sifted: Sifted = Sifted {},
 }
+  claim are_prepared(@pattern, @plan, @grams)
+
+pub spec fn are_prepared(pattern: [u8], plan: Plan, grams: Grams?) -> Bool {
+  plan.pattern() == plan.direction.view(pattern)
+    and if grams is some(set) { set.pattern == pattern and pattern.size >= min_pattern_size }
+}
+
+// The text and the pattern, as this search's direction sees them.
+pub spec fn Search.seen_text(self) -> [u8] { @text.view(@plan.direction) }
+spec fn Search.seen_pattern(self) -> [u8] { @plan.pattern() }
+
+spec fn Search.is_match(self, window: Int) -> Bool {
+  appears_at(@seen_text(), @seen_pattern(), window)
+}
+
+// The windows that match and have yet to be reported.
+spec fn Search.windows_left(self) -> [Int] { matches_from(@seen_text(), @seen_pattern(), @window) }
+
+// The same, as positions in the buffer.
+pub spec fn Search.remaining(self) -> [Int] {
+  if @plan.direction is :forward {
+    @windows_left()
+  } else {
+    mirror(@windows_left(), @seen_text().size - @pattern.size)
+  }
+}
+
+// What the fields' comments say is true. It holds between any two steps.
+pub spec fn Search.is_valid(self) -> Bool {
+  @first_window <= @window <= @seen_text().size + if @pattern.size == 0 { 1 } else { 0 }
+    and (@known == 0
+      or @known == @plan.overlap and begins_at(@seen_text(), @seen_pattern(), @window, @known))
+    and (not @is_in_run or @known == @plan.overlap)
+    and is_sifted(@seen_text(), @seen_pattern(), @sifted, @window)
+    and if @has_sifted_matches() {
+      @known == 0 and not @is_in_run and @window < @sifted.end and @pattern.size > 0
+    }
+}
+
+// Each match that's left in the stretch is a candidate. If it's exact, each candidate is one of
+// those.
+spec fn is_sifted(text: [u8], pattern: [u8], sifted: Sifted, window: Int) -> Bool {
+  sifted.is_valid()
+    and sifted.start <= window
+    and sifted.end <= max(text.size - pattern.size + 1, 0)
+    and (every other in window..sifted.end {
+      if appears_at(text, pattern, other) { sifted.has(other) }
+    })
+    and every other in sifted.start..sifted.end {
+      if sifted.is_exact and sifted.has(other) {
+        other >= window and appears_at(text, pattern, other)
+      }
+    }
+}
+
+// The search is free to skip: it knows nothing of this window, and hasn't sifted it.
+spec fn Search.is_fresh(self, direction: Direction) -> Bool {
+  @is_at_window(direction) and @known == 0 and @window >= @sifted.end
+}
+
+spec fn Search.is_at_window(self, direction: Direction) -> Bool {
+  @is_valid()
+    and direction == @plan.direction
+    and not @is_in_run
+    and not @has_sifted_matches()
+    and 0 < @pattern.size <= @seen_text().size - @window
+}
+
+// The search has moved on from `before`, and passed no match.
+spec fn Search.follows(self, before: Search) -> Bool {
+  @is_valid()
+    and @window >= before.window
+    and has_no_match(@seen_text(), @seen_pattern(), before.window, @window)
+}
+
+// The search has moved on from `before`, and the batch has just the matches that it passed.
+spec fn Search.has_reported(self, before: Search, batch: Batch) -> Bool {
+  @is_valid()
+    and before.windows_left() == batch.list() + @windows_left()
+    and (batch.count == 0 or batch.bits == 0)
+    and (batch.count > 0 or batch.bits != 0 or @windows_left() == [])
+}
 
 pub inline fn Search.new(
   buffer: GapBuffer,
@@ -58,6 +142,14 @@ pub inline fn Search.new(
   grams: read Grams?,
   window: Int,
 ) -> Search {
+  spec text = plan.direction.view(buffer.contents())
+  spec windows = matches_from(text, plan.direction.view(pattern), window)
+  proved require are_prepared(pattern, plan, grams),
+    0 <= window <= max(buffer.size() - pattern.size + 1, 0)
+  claim result.is_valid()
+  claim result.remaining()
+    == if plan.direction is :forward { windows } else { mirror(windows, text.size - pattern.size) }
+
   Search {
     pattern,
     plan,
@@ -72,15 +164,27 @@ pub inline fn Search.new(
 pub fn Search.next_batch(edit self) -> Batch {
   // A second tally would hide reads from the count.
   claim never uses Tally.new
+  proved require @is_valid()
+  claim @is_valid() and (old self).remaining() == result.list() + @remaining()
+  claim result.count == 0 or result.bits == 0
+  claim result.count > 0 or result.bits != 0 or @remaining() == []
 
   if @window > @last_window() { return Batch {} }
   batch = if @has_sifted_matches() { @pass_block() } else { @search_on() }
   if @plan.direction is :forward { batch } else { batch.mirrored(@last_window()) }
 }
 
-pub inline fn Search.first(take self) -> Int? { @next_batch().first() }
+pub inline fn Search.first(take self) -> Int? {
+  proved require @is_valid()
+  claim result == @remaining().first()
+
+  @next_batch().first()
+}
 
 simd fn Search.search_on(edit self) -> Batch {
+  proved require @is_valid() and not @has_sifted_matches() and @window <= @last_window()
+  claim @has_reported(old self, result)
+
   // Naming each direction gives it its own copy of the search, with no test of it at each byte.
   match @plan.direction {
     :forward => @next_windows(:forward)
@@ -106,8 +210,14 @@ inline fn Search.credit(self) -> Int {
 inline fn Search.reach(self) -> Int { min(2 * (@window - @first_window), max_windows) }
 
 inline fn Search.next_windows(edit self, direction: Direction) -> Batch {
+  proved require @is_valid() and not @has_sifted_matches() and @window <= @last_window()
+  proved require direction == @plan.direction
+  claim @has_reported(old self, result)
+
   if @pattern.is_empty() {
-    return @pass_run(min(@last_window() + 1 - @window, max_windows))
+    count = min(@last_window() + 1 - @window, max_windows)
+    proof moves.empty_pattern_runs(@seen_text(), @window, count)
+    return @pass_run(count)
   }
 
   if @is_in_run {
@@ -118,6 +228,8 @@ inline fn Search.next_windows(edit self, direction: Direction) -> Batch {
 
   last_window = @last_window()
   while @window <= last_window {
+    invariant @follows(old self) and not @is_in_run
+
     // A pass either moves the window, or sifts a stretch that includes it.
     decreases (last_window + 1 - @window, if @window < @sifted.end { 0 } else { 1 })
 
@@ -125,7 +237,11 @@ inline fn Search.next_windows(edit self, direction: Direction) -> Batch {
     // search only skips when it knows nothing.
     if @known == 0 {
       if @window < @sifted.end {
-        if @has_sifted_matches() { return @pass_block() }
+        if @has_sifted_matches() {
+          proof pass_over(@seen_text(), @seen_pattern(), old @window, @window)
+          return @pass_block()
+        }
+
         @window = @sifted.next_candidate(@window)
         if @window == @sifted.end { continue }
       } else if @skip(direction) {
@@ -137,9 +253,12 @@ inline fn Search.next_windows(edit self, direction: Direction) -> Batch {
     is_repeat = @known > 0
     if not @try_window(direction) { continue }
     @is_in_run = is_repeat
+    proof pass_over(@seen_text(), @seen_pattern(), old @window, window)
+    proof pass_over(@seen_text(), @seen_pattern(), window + 1, @window)
     return Batch { origin: window, count: 1 }
   }
 
+  proof pass_over(@seen_text(), @seen_pattern(), old @window, @window)
   Batch {}
 }
 
@@ -147,7 +266,12 @@ inline fn Search.has_sifted_matches(self) -> Bool { @sifted.blocks != 0 and @sif
 
 // Returns the matches in the first block that an exact sieve has left, and passes them.
 inline fn Search.pass_block(edit self) -> Batch {
+  proved require @is_valid() and @has_sifted_matches()
+  claim @has_reported(old self, result)
+
   (origin, bits) = @sifted.pop_block()
+  proof moves.block_is_listed(@seen_text(), @seen_pattern(), @window, origin, bits)
+  proof moves.last_match_in_block(@seen_text(), @seen_pattern(), @window, origin, bits)
   @window = origin + block_size
   if @window == @sifted.end { @notice_run(bits) }
   Batch { origin, bits }
@@ -156,7 +280,20 @@ inline fn Search.pass_block(edit self) -> Batch {
 // Takes the matches in the block that was just passed. If they fill it, a period apart, then a run
 // has probably begun, and following that is faster than sifting it.
 inline fn Search.notice_run(edit self, bits: u64) {
+  spec last = old @window - 1 - bits.leading_zeros()
+  proved require @is_valid()
+    and not @has_sifted_matches()
+    and max(@first_window, @sifted.start) <= last
+  proved require @pattern.size > 0
+    and @is_match(last)
+    and has_no_match(@seen_text(), @seen_pattern(), last + 1, @window)
+  claim @is_valid() and @windows_left() == (old self).windows_left()
+
   if @plan.cycle is none or (bits.count_ones() + 1) * @plan.shift <= block_size { return }
+  spec (text, pattern) = (@seen_text(), @seen_pattern())
+  proof moves.after_right_part(text, @plan, last)
+  proof pass_over(text, pattern, last + 1, @window)
+  proof pass_over(text, pattern, last + 1, last + @plan.shift)
   @window += @plan.shift - 1 - bits.leading_zeros()
   @known = @plan.overlap
   @is_in_run = true
@@ -164,9 +301,18 @@ inline fn Search.notice_run(edit self, bits: u64) {
 
 // Moves on without comparing, or sifts the windows ahead. Returns false if it did neither.
 inline fn Search.skip(edit self, direction: Direction) -> Bool {
+  proved require @is_fresh(direction)
+  claim @follows(old self) and not @is_in_run
+  claim if result {
+    @window > old @window or @window < @sifted.end
+  } else {
+    @window == old @window and @is_fresh(direction)
+  }
+
   if @credit() < 1 { return false }
   if @grams is some(grams) and @leap(direction, grams) { return true }
   distance = @plan.skips[@text.byte(direction, @window + @pattern.size - 1)]
+  proof moves.after_last_byte(@seen_text(), @plan, @window)
   if distance < long_skip and @sift(direction) { return true }
   @window += distance
   distance > 0
@@ -175,30 +321,74 @@ inline fn Search.skip(edit self, direction: Direction) -> Bool {
 // Moves a long pattern on by its length while each window ends with a byte that it lacks, or else
 // while each ends with such a gram. Even strides let the memory be fetched ahead. Says if it moved.
 inline fn Search.leap(edit self, direction: Direction, grams: Grams) -> Bool {
+  proved require @is_fresh(direction)
+    and grams.pattern == @pattern
+    and @pattern.size >= min_pattern_size
+  claim @follows(old self) and result == (@window > old @window)
+
   if @window < @next_leap or @credit() < leap_price { return false }
   from = @window
-  size = @pattern.size
-  longest = min(size, max_skip)
-  skips = @plan.skips[..]
-  @window += @text.leap(direction, @window + size - 1, 1, longest, (sample, edit tally) => {
-    skips[sample.byte(direction, 0, edit tally)] == longest
-  })
-
+  @window += @leap_by_bytes(direction)
   if @window > from { return true }
-  lead = size - sample_size
-  @window += @text.leap(
-    direction,
-    @window + lead,
-    sample_size,
-    lead + 1,
-    (sample, edit tally) => grams.rule_out(sample, edit tally),
-  )
-
+  @window += @leap_by_grams(direction, grams)
   @next_leap = @window + if @window - from < max_windows { leap_pause } else { 1 }
   @window > from
 }
 
+// None of this many windows, from the current one on, is a match.
+spec fn Search.may_pass(self, count: Int) -> Bool {
+  0 <= count <= @seen_text().size - @window
+    and has_no_match(@seen_text(), @seen_pattern(), @window, @window + count)
+}
+
+inline fn Search.leap_by_bytes(edit self, direction: Direction) -> Int {
+  proved require @is_at_window(direction)
+  claim @may_pass(result)
+
+  spec before = self
+  spec var passed = 0
+  longest = min(@pattern.size, max_skip)
+  skips = @plan.skips[..]
+  @text.leap(direction, @window + @pattern.size - 1, 1, longest, (sample, edit tally) => {
+    invariant before.may_pass(passed)
+
+    is_absent = skips[sample.byte(direction, 0, edit tally)] == longest
+    proof moves.after_last_byte(before.seen_text(), before.plan, before.window + passed)
+    spec passed += if is_absent { longest } else { 0 }
+    is_absent
+  })
+}
+
+inline fn Search.leap_by_grams(edit self, direction: Direction, grams: Grams) -> Int {
+  proved require @is_at_window(direction)
+    and grams.pattern == @pattern
+    and @pattern.size >= sample_size
+  claim @may_pass(result)
+
+  spec before = self
+  spec var passed = 0
+  lead = @pattern.size - sample_size
+  @text.leap(direction, @window + lead, sample_size, lead + 1, (sample, edit tally) => {
+    invariant before.may_pass(passed)
+
+    spec at = before.window + passed
+    prove sample.view(direction) == before.seen_text()[at + lead..at + lead + sample_size]
+    prove direction.view(sample.view(:forward)) == sample.view(direction)
+    is_absent = grams.rule_out(sample, edit tally)
+    proof if is_absent {
+      moves.after_sample(before.seen_text(), before.pattern, direction, at, sample.view(:forward))
+    }
+
+    spec passed += if is_absent { lead + 1 } else { 0 }
+    is_absent
+  })
+}
+
 inline fn Search.sift(edit self, direction: Direction) -> Bool {
+  proved require @is_fresh(direction)
+  claim @follows(old self)
+  claim if result { @window < @sifted.end } else { @window == old @window and @is_fresh(direction) }
+
   left = @last_window() + 1 - @window
   if left < block_size { return false }
   windows = if @grams is none { left } else { min(left, leap_pause) }
@@ -210,17 +400,24 @@ inline fn Search.sift(edit self, direction: Direction) -> Bool {
 
 // Says whether the window is a match, and moves on to the next one that could be.
 inline fn Search.try_window(edit self, direction: Direction) -> Bool {
+  proved require @is_at_window(direction)
+  claim @is_valid() and @window > old @window and result == @is_match(old @window)
+  claim has_no_match(@seen_text(), @seen_pattern(), old @window + 1, @window)
+  claim not result or @known == @plan.overlap
+
   cut = @plan.cut
   size = @pattern.size
   is_bulk = @credit() >= 2 * max_waste
   difference = @first_difference(direction, is_bulk, max(cut, @known), size)
   if difference < size {
+    proof moves.after_difference(@seen_text(), @plan, @window, difference)
     @window += difference - cut + 1
     @known = 0
     return false
   }
 
   is_match = @known >= cut or @first_difference(direction, is_bulk, @known, cut) == cut
+  proof moves.after_right_part(@seen_text(), @plan, @window)
   @window += @plan.shift
   @known = @plan.overlap
   is_match
@@ -233,6 +430,11 @@ inline fn Search.first_difference(
   start: Int,
   end: Int,
 ) -> Int {
+  proved require direction == @plan.direction
+    and 0 <= @window <= @last_window()
+    and 0 <= start <= end <= @pattern.size
+  claim is_first_difference(@seen_text(), @window, @seen_pattern(), start, end, result)
+
   if is_bulk {
     @text.first_difference_in_bulk(direction, @window, @pattern, start, end)
   } else {
@@ -242,13 +444,32 @@ inline fn Search.first_difference(
 
 // Counts some of the matches that go on with a run, from this window on.
 inline fn Search.count_repeats(edit self, direction: Direction) -> Int {
+  proved require @is_valid()
+    and @is_in_run
+    and direction == @plan.direction
+    and @window <= @last_window()
+  claim @is_valid() and result >= 0
+  claim result == 0 or @is_run_of(result)
+
   cycle = @plan.cycle else return 0
   limit = min(@reach(), @credit() / 2)  // Following reads each byte at most twice.
-  @text.follow(direction, @window + @plan.overlap, cycle, limit) / @plan.shift
+  count = @text.follow(direction, @window + @plan.overlap, cycle, limit) / @plan.shift
+  proof moves.after_cycle(@seen_text(), @plan, @window, count)
+  count
+}
+
+spec fn Search.is_run_of(self, count: Int) -> Bool {
+  moves.is_run(@seen_text(), @seen_pattern(), @window, @plan.shift, count)
+    and (@known == 0
+      or begins_at(@seen_text(), @seen_pattern(), @window + count * @plan.shift, @known))
 }
 
 // Returns this many matches, a period apart from this window on, and passes them.
 inline fn Search.pass_run(edit self, count: Int) -> Batch {
+  proved require @is_valid() and not @has_sifted_matches() and count > 0 and @is_run_of(count)
+  claim @has_reported(old self, result)
+
+  proof moves.run_is_listed(@seen_text(), @plan, @window, count)
   period = @plan.shift
   @window += count * period
   Batch { origin: @window - period, step: period, count }

@@ -176,11 +176,15 @@ pub proof fn empty_pattern_runs(text: [u8], window: Int, count: Int) {
 }
 
 // The bits stand for just the matches from `start` to the end of their block.
-pub proof fn block_is_listed(text: [u8], pattern: [u8], start: Int, origin: Int, bits: u64) {
-  require start <= origin + 64, has_no_match(text, pattern, start, origin)
-  require every k in 0..64 {
+spec fn are_matches(text: [u8], pattern: [u8], start: Int, origin: Int, bits: u64) -> Bool {
+  every k in 0..64 {
     has_bit(bits, k) == (origin + k >= start and appears_at(text, pattern, origin + k))
   }
+}
+
+pub proof fn block_is_listed(text: [u8], pattern: [u8], start: Int, origin: Int, bits: u64) {
+  require start <= origin + 64, has_no_match(text, pattern, start, origin)
+  require are_matches(text, pattern, start, origin, bits)
 
   decreases bits
   claim matches_from(text, pattern, start)
@@ -195,4 +199,18 @@ pub proof fn block_is_listed(text: [u8], pattern: [u8], start: Int, origin: Int,
   if bits != 0 {
     block_is_listed(text, pattern, first + 1, origin, masks.clear_first_set_bit(bits))
   }
+}
+
+pub proof fn last_match_in_block(text: [u8], pattern: [u8], start: Int, origin: Int, bits: u64) {
+  spec last = origin + 63 - bits.leading_zeros()
+
+  require bits != 0, are_matches(text, pattern, start, origin, bits)
+
+  claim max(start, origin) <= last and appears_at(text, pattern, last)
+  claim every window in last + 1..origin + 64 { not appears_at(text, pattern, window) } by {
+    prove not has_bit(bits, window - origin)
+  }
+
+  prove has_bit(bits, 63 - bits.leading_zeros())
+  prove every k in 64 - bits.leading_zeros()..64 { not has_bit(bits, k) }
 }

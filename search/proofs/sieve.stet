@@ -277,3 +277,24 @@ proof fn planes_verdicts(
     prove sifted.has(window) == direction.has_bit(passed[at / block_size], at % block_size)
   }
 }
+
+// `run` is some of the text, from the segment of the first window on.
+pub proof fn verdict_in_text(
+  sieve: Sieve,
+  text: [u8],
+  run: [u8],
+  first: Int,
+  window: Int,
+  has_passed: Bool,
+  is_exact: Bool,
+) {
+  require 0 <= first <= window, appears_at(text, run, first + sieve.start)
+  require sieve.is_verdict(run, window - first, has_passed, is_exact)
+  claim if has_passed {
+    not is_exact or appears_at(text, sieve.pattern, window)
+  } else {
+    not appears_at(text, sieve.pattern, window)
+  }
+
+  unfold sieve.may_match(run, window - first)
+}
