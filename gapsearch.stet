@@ -9,7 +9,9 @@ pub module
 import ./buffer
 import ./search/grams { Grams }
 import ./search/matches
+import ./search/model { matches_before, matches_from }
 import ./search/plan { Plan }
+import ./search/proofs/cursor
 import ./search/two_way { Search, are_prepared }
 
 pub type GapBuffer = buffer.GapBuffer
@@ -42,7 +44,14 @@ pub fn Searcher.examined(self) -> Int {
 pub fn Searcher.find_next(self, text: GapBuffer, from: Int = 0) -> Int? {
   claim never allocates
   claim terminates
+  spec bytes = text.contents()
+  claim result == matches_from(bytes, @pattern, from).first()
 
+  // It never points at other bytes, and never passes over a match.
+  claim if result is some(at) { at >= from and appears_at(bytes, @pattern, at) }
+  claim every at in from..(result else bytes.size + 1) { not appears_at(bytes, @pattern, at) }
+
+  proof cursor.first_from(bytes, @pattern, from)
   @search_from(text, from).first()
 }
 
@@ -51,13 +60,22 @@ pub fn Searcher.find_next(self, text: GapBuffer, from: Int = 0) -> Int? {
 pub fn Searcher.find_previous(self, text: GapBuffer, before: Int = Int.max_value()) -> Int? {
   claim never allocates
   claim terminates
+  spec bytes = text.contents()
+  claim result == matches_before(bytes, @pattern, before).first()
 
+  // It never points at other bytes, and never passes over a match.
+  claim if result is some(at) { at < before and appears_at(bytes, @pattern, at) }
+  claim every at in (result else -1) + 1..before { not appears_at(bytes, @pattern, at) }
+
+  proof cursor.first_before(bytes, @pattern, before)
   @search_before(text, before).first()
 }
 
 // Yields each match at or after `from`, in rising order.
 pub fn Searcher.matches(self, text: GapBuffer, from: Int = 0) -> Matches {
   claim never allocates
+  claim terminates
+  claim result.remaining() == matches_from(text.contents(), @pattern, from)
 
   matches.of(@search_from(text, from))
 }
@@ -65,15 +83,25 @@ pub fn Searcher.matches(self, text: GapBuffer, from: Int = 0) -> Matches {
 // Yields each match that starts before `before`, in falling order.
 pub fn Searcher.matches_backward(self, text: GapBuffer, before: Int = Int.max_value()) -> Matches {
   claim never allocates
+  claim terminates
+  claim result.remaining() == matches_before(text.contents(), @pattern, before)
 
   matches.of(@search_before(text, before))
 }
 
 inline fn Searcher.search_from(self, text: GapBuffer, from: Int) -> Search {
+  claim result.is_valid() and result.remaining() == matches_from(text.contents(), @pattern, from)
+
+  proof cursor.forward_from(text.contents(), @pattern, from)
   Search(text, @pattern, @forward, @grams, from.clamp(0, @place_count(text)))
 }
 
 inline fn Searcher.search_before(self, text: GapBuffer, before: Int) -> Search {
+  claim result.is_valid()
+    and result.remaining() == matches_before(text.contents(), @pattern, before)
+
+  proof cursor.backward_from(text.contents(), @pattern, before)
+
   // The search passes over the places that are too late for a match to start.
   place_count = @place_count(text)
   Search(text, @pattern, @backward, @grams, place_count - before.clamp(0, place_count))

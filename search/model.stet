@@ -37,6 +37,15 @@ pub spec fn matches_from(text: [u8], pattern: [u8], from: Int) -> [Int] {
   if appears_at(text, pattern, from) { [from] + later } else { later }
 }
 
+// Each position before `before` where the pattern is, in falling order.
+pub spec fn matches_before(text: [u8], pattern: [u8], before: Int) -> [Int] {
+  decreases before
+
+  if before <= 0 { return [] }
+  earlier = matches_before(text, pattern, before - 1)
+  if appears_at(text, pattern, before - 1) { [before - 1] + earlier } else { earlier }
+}
+
 pub spec fn has_no_match(text: [u8], pattern: [u8], start: Int, end: Int) -> Bool {
   every window in start..end { not appears_at(text, pattern, window) }
 }
