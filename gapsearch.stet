@@ -34,6 +34,8 @@ pub fn Searcher.new(take pattern: List<u8>) -> Searcher {
 
 // The comparisons and lookups of the pattern's bytes that preparing both directions took.
 pub fn Searcher.examined(self) -> Int {
+  claim 0 <= result <= 15 * @pattern.size
+
   @forward.examined + @backward.examined + if @grams is none { 0 } else { @pattern.size }
 }
 
@@ -76,6 +78,7 @@ pub fn Searcher.matches(self, text: GapBuffer, from: Int = 0) -> Matches {
   claim never allocates
   claim terminates
   claim result.remaining() == matches_from(text.contents(), @pattern, from)
+  claim result.text_size() == text.size()
 
   matches.of(@search_from(text, from))
 }
@@ -85,6 +88,7 @@ pub fn Searcher.matches_backward(self, text: GapBuffer, before: Int = Int.max_va
   claim never allocates
   claim terminates
   claim result.remaining() == matches_before(text.contents(), @pattern, before)
+  claim result.text_size() == text.size()
 
   matches.of(@search_before(text, before))
 }

@@ -31,3 +31,23 @@ pub fn all_backward(text: GapBuffer, take pattern: List<u8>, before: Int) -> Lis
   searcher = Searcher(pattern)
   searcher.matches_backward(text, before).list()
 }
+
+// No contents can make a pass crawl, in either direction, wherever it starts or stops.
+pub fn examined_after(
+  searcher: Searcher,
+  text: GapBuffer,
+  is_forward: Bool,
+  cursor: Int,
+  steps: Int,
+) -> Int {
+  claim result <= 5 * text.size()
+
+  var found = if is_forward {
+    searcher.matches(text, cursor)
+  } else {
+    searcher.matches_backward(text, cursor)
+  }
+
+  for _ in 0..steps { _ = found.next() }
+  found.examined()
+}

@@ -20,9 +20,12 @@ pub spec fn Matches.remaining(self) -> [Int] {
   run_list(@origin, @step, @count) + bit_list(@origin, @step, @bits) + @search.remaining()
 }
 
+// The size of the buffer that it searches.
+pub spec fn Matches.text_size(self) -> Int { @search.text_size() }
+
 pub fn of(take search: Search) -> Matches {
   proved require search.is_valid()
-  claim result.remaining() == search.remaining()
+  claim result.remaining() == search.remaining() and result.text_size() == search.text_size()
 
   Matches { search }
 }
@@ -32,6 +35,7 @@ pub Matches is Iterator {
   inline fn next(edit self) -> Int? {
     claim never allocates
     claim terminates
+    claim @text_size() == (old self).text_size()
     claim if result is some(at) {
       (old self).remaining() == [at] + @remaining()
     } else {
@@ -58,7 +62,11 @@ pub Matches is Iterator {
 }
 
 // The bytes of the buffer that this search has looked at so far, counting a byte again each time.
-pub fn Matches.examined(self) -> Int { @search.examined() }
+pub fn Matches.examined(self) -> Int {
+  claim 0 <= result <= 5 * @text_size()
+
+  @search.examined()
+}
 
 inline fn Matches.next_in_run(edit self) -> Int {
   @count -= 1

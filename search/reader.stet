@@ -100,7 +100,7 @@ pub inline fn Reader.first_difference_in_bulk(
   spec seen = direction.view(pattern)
   claim if 0 <= window <= @size() - pattern.size and 0 <= start {
     is_first_difference(@view(direction), window, seen, start, end, result)
-      and @examined() <= (old self).examined() + result - start + max_waste
+      and 0 <= @examined() - (old self).examined() <= result - start + max_waste
   }
 
   // This runs once for each side of the gap that the range lies on.
@@ -118,6 +118,7 @@ pub inline fn Reader.first_difference_in_bulk(
       2
     }
 
+    invariant @examined() >= (old self).examined()
     invariant start <= offset <= end and (sides < 2 or offset == end)
     invariant @examined()
       <= (old self).examined() + offset - start + sides * (word_size + block_size)
@@ -255,7 +256,7 @@ inline fn Reader.run(self, direction: Direction, offset: Int) -> Span {
 inline fn count_agreeing(direction: Direction, run: Span, pattern: [u8], edit tally: Tally) -> Int {
   require run.size() == pattern.size
   claim is_common_length(run.view(direction), direction.view(pattern), result)
-  claim tally.examined <= old tally.examined + result + word_size + block_size
+  claim 0 <= tally.examined - old tally.examined <= result + word_size + block_size
 
   spec (text, seen) = (run.view(direction), direction.view(pattern))
   spec var covered = 0

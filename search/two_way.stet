@@ -85,10 +85,20 @@ pub spec fn Search.is_valid(self) -> Bool {
     and (@known == 0
       or @known == @plan.overlap and begins_at(@seen_text(), @seen_pattern(), @window, @known))
     and (not @is_in_run or @known == @plan.overlap)
+    and 0 <= @examined()
+    and (if @pattern.size == 0 { @examined() == 0 } else { @slack() >= 0 })
     and is_sifted(@seen_text(), @seen_pattern(), @sifted, @window)
     and if @has_sifted_matches() {
       @known == 0 and not @is_in_run and @window < @sifted.end and @pattern.size > 0
     }
+}
+
+// What would be left of the limit if the plain algorithm finished the search. That needs two reads
+// for each byte from the window on, less any of the right part that it already knows.
+spec fn Search.slack(self) -> Int {
+  size = @seen_text().size
+  owed = plain_reads_per_byte * (size - @window) - max(@known - @plan.cut, 0)
+  reads_per_byte * (size - @first_window) - owed - @examined()
 }
 
 // Each match that's left in the stretch is a candidate. If it's exact, each candidate is one of
@@ -146,7 +156,7 @@ pub inline fn Search.new(
   spec windows = matches_from(text, plan.direction.view(pattern), window)
   proved require are_prepared(pattern, plan, grams),
     0 <= window <= max(buffer.size() - pattern.size + 1, 0)
-  claim result.is_valid()
+  claim result.is_valid() and result.text_size() == buffer.size()
   claim result.remaining()
     == if plan.direction is :forward { windows } else { mirror(windows, text.size - pattern.size) }
 
@@ -166,6 +176,7 @@ pub fn Search.next_batch(edit self) -> Batch {
   claim never uses Tally.new
   proved require @is_valid()
   claim @is_valid() and (old self).remaining() == result.list() + @remaining()
+  claim @examined() <= reads_per_byte * @text_size()
   claim result.count == 0 or result.bits == 0
   claim result.count > 0 or result.bits != 0 or @remaining() == []
 
@@ -193,6 +204,8 @@ simd fn Search.search_on(edit self) -> Batch {
 }
 
 pub fn Search.examined(self) -> Int { @text.examined() }
+
+pub spec fn Search.text_size(self) -> Int { @seen_text().size }
 
 // This is negative if the pattern is longer than the text.
 fn Search.last_window(self) -> Int { @text.size() - @pattern.size }
@@ -287,6 +300,7 @@ inline fn Search.notice_run(edit self, bits: u64) {
   proved require @pattern.size > 0
     and @is_match(last)
     and has_no_match(@seen_text(), @seen_pattern(), last + 1, @window)
+  proved require @slack() >= plain_reads_per_byte * (@window - last)
   claim @is_valid() and @windows_left() == (old self).windows_left()
 
   if @plan.cycle is none or (bits.count_ones() + 1) * @plan.shift <= block_size { return }
@@ -325,6 +339,7 @@ inline fn Search.leap(edit self, direction: Direction, grams: Grams) -> Bool {
     and grams.pattern == @pattern
     and @pattern.size >= min_pattern_size
   claim @follows(old self) and result == (@window > old @window)
+  claim result or @credit() >= min((old self).credit(), 1)
 
   if @window < @next_leap or @credit() < leap_price { return false }
   from = @window
@@ -343,7 +358,7 @@ spec fn Search.may_pass(self, count: Int) -> Bool {
 
 inline fn Search.leap_by_bytes(edit self, direction: Direction) -> Int {
   proved require @is_at_window(direction)
-  claim @may_pass(result)
+  claim @may_pass(result) and 0 <= @examined() - (old self).examined() <= result + 1
 
   spec before = self
   spec var passed = 0
@@ -351,6 +366,7 @@ inline fn Search.leap_by_bytes(edit self, direction: Direction) -> Int {
   skips = @plan.skips[..]
   @text.leap(direction, @window + @pattern.size - 1, 1, longest, (sample, edit tally) => {
     invariant before.may_pass(passed)
+    invariant 0 <= @examined() - before.examined() <= passed
 
     is_absent = skips[sample.byte(direction, 0, edit tally)] == longest
     proof moves.after_last_byte(before.seen_text(), before.plan, before.window + passed)
@@ -362,14 +378,15 @@ inline fn Search.leap_by_bytes(edit self, direction: Direction) -> Int {
 inline fn Search.leap_by_grams(edit self, direction: Direction, grams: Grams) -> Int {
   proved require @is_at_window(direction)
     and grams.pattern == @pattern
-    and @pattern.size >= sample_size
-  claim @may_pass(result)
+    and @pattern.size >= min_pattern_size
+  claim @may_pass(result) and 0 <= @examined() - (old self).examined() <= result + sample_size
 
   spec before = self
   spec var passed = 0
   lead = @pattern.size - sample_size
   @text.leap(direction, @window + lead, sample_size, lead + 1, (sample, edit tally) => {
     invariant before.may_pass(passed)
+    invariant 0 <= @examined() - before.examined() <= passed
 
     spec at = before.window + passed
     prove sample.view(direction) == before.seen_text()[at + lead..at + lead + sample_size]
@@ -434,6 +451,8 @@ inline fn Search.first_difference(
     and 0 <= @window <= @last_window()
     and 0 <= start <= end <= @pattern.size
   claim is_first_difference(@seen_text(), @window, @seen_pattern(), start, end, result)
+  spec needed = min(result + 1, end) - start
+  claim 0 <= @examined() - (old self).examined() <= needed + if is_bulk { max_waste } else { 0 }
 
   if is_bulk {
     @text.first_difference_in_bulk(direction, @window, @pattern, start, end)
