@@ -23,6 +23,7 @@ pub spec fn GapBuffer.contents(self) -> [u8] { @storage[..@gap_start] + @storage
 
 // Takes over the bytes without copying them. The gap starts out empty, at the end.
 pub fn GapBuffer.new(take bytes: List<u8> = []) -> GapBuffer {
+  claim never panics
   claim result.contents() == old bytes
 
   size = bytes.size
@@ -30,6 +31,7 @@ pub fn GapBuffer.new(take bytes: List<u8> = []) -> GapBuffer {
 }
 
 pub fn GapBuffer.size(self) -> Size {
+  claim never panics
   claim result == @contents().size
 
   @storage.size - @gap_size()
@@ -39,12 +41,14 @@ pub fn GapBuffer.size(self) -> Size {
 pub fn GapBuffer.gap_position(self) -> Size { @gap_start }
 
 pub fn GapBuffer.before_gap(self) -> [u8] {
+  claim never panics
   claim result == @contents()[..@gap_position()]
 
   @storage[..@gap_start]
 }
 
 pub fn GapBuffer.after_gap(self) -> [u8] {
+  claim never panics
   claim result == @contents()[@gap_position()..]
 
   @storage[@gap_end..]
@@ -52,6 +56,7 @@ pub fn GapBuffer.after_gap(self) -> [u8] {
 
 // Returns the byte at a position, or none if that's outside the buffer.
 pub fn GapBuffer.get(self, at: Int) -> u8? {
+  claim never panics
   claim if 0 <= at < @size() { result == @contents()[at] } else { result is none }
 
   if at < @gap_start { @before_gap().get(at) } else { @after_gap().get(at - @gap_start) }
@@ -59,6 +64,7 @@ pub fn GapBuffer.get(self, at: Int) -> u8? {
 
 // Copies the contents out.
 pub fn GapBuffer.list(self) -> List<u8> {
+  claim never panics
   claim result == @contents()
 
   concat([@before_gap(), @after_gap()])
@@ -67,6 +73,7 @@ pub fn GapBuffer.list(self) -> List<u8> {
 // Takes time in proportion to the distance moved.
 pub fn GapBuffer.move_gap(edit self, to: Int) {
   require 0 <= to <= @size()
+  claim never panics
   claim @contents() == (old self).contents()
   claim @gap_position() == to and @gap_size() == (old self).gap_size()
 
@@ -83,6 +90,7 @@ pub fn GapBuffer.move_gap(edit self, to: Int) {
 // Inserts bytes before a position, and leaves the gap just after them.
 pub fn GapBuffer.insert(edit self, at: Int, bytes: [u8]) {
   require 0 <= at <= @size()
+  claim never panics
   spec before = (old self).contents()
   claim @contents() == before[..at] + bytes + before[at..]
   claim @gap_position() == at + bytes.size
@@ -96,6 +104,7 @@ pub fn GapBuffer.insert(edit self, at: Int, bytes: [u8]) {
 // Removes count bytes from a position on, and leaves the gap there.
 pub fn GapBuffer.delete(edit self, at: Int, count: Int) {
   require 0 <= at <= @size(), 0 <= count <= @size() - at
+  claim never panics
   spec before = (old self).contents()
   claim @contents() == before[..at] + before[at + count..]
   claim @gap_position() == at
@@ -107,6 +116,7 @@ pub fn GapBuffer.delete(edit self, at: Int, count: Int) {
 // Replaces bytes where they are, so the gap doesn't move.
 pub fn GapBuffer.overwrite(edit self, at: Int, bytes: [u8]) {
   require 0 <= at <= @size() - bytes.size
+  claim never panics
   spec before = (old self).contents()
   claim @contents() == before[..at] + bytes + before[at + bytes.size..]
   claim @gap_position() == (old self).gap_position()

@@ -24,6 +24,7 @@ pub type Searcher { pub readonly pattern: List<u8>, forward: Plan, backward: Pla
 
 pub fn Searcher.new(take pattern: List<u8>) -> Searcher {
   claim never allocates
+  claim never panics
   claim terminates
   claim result.pattern == pattern
 
@@ -34,6 +35,7 @@ pub fn Searcher.new(take pattern: List<u8>) -> Searcher {
 
 // The comparisons and lookups of the pattern's bytes that preparing both directions took.
 pub fn Searcher.examined(self) -> Int {
+  claim never panics
   claim 0 <= result <= 15 * @pattern.size
 
   @forward.examined + @backward.examined + if @grams is none { 0 } else { @pattern.size }
@@ -45,6 +47,7 @@ pub fn Searcher.examined(self) -> Int {
 // is slow where long matches overlap.
 pub fn Searcher.find_next(self, text: GapBuffer, from: Int = 0) -> Int? {
   claim never allocates
+  claim never panics
   claim terminates
   spec bytes = text.contents()
   claim result == matches_from(bytes, @pattern, from).first()
@@ -61,6 +64,7 @@ pub fn Searcher.find_next(self, text: GapBuffer, from: Int = 0) -> Int? {
 // reach past it. To visit many matches, use `matches_backward`.
 pub fn Searcher.find_previous(self, text: GapBuffer, before: Int = Int.max_value()) -> Int? {
   claim never allocates
+  claim never panics
   claim terminates
   spec bytes = text.contents()
   claim result == matches_before(bytes, @pattern, before).first()
@@ -76,6 +80,7 @@ pub fn Searcher.find_previous(self, text: GapBuffer, before: Int = Int.max_value
 // Yields each match at or after `from`, in rising order.
 pub fn Searcher.matches(self, text: GapBuffer, from: Int = 0) -> Matches {
   claim never allocates
+  claim never panics
   claim terminates
   claim result.remaining() == matches_from(text.contents(), @pattern, from)
   claim result.text_size() == text.size()
@@ -86,6 +91,7 @@ pub fn Searcher.matches(self, text: GapBuffer, from: Int = 0) -> Matches {
 // Yields each match that starts before `before`, in falling order.
 pub fn Searcher.matches_backward(self, text: GapBuffer, before: Int = Int.max_value()) -> Matches {
   claim never allocates
+  claim never panics
   claim terminates
   claim result.remaining() == matches_before(text.contents(), @pattern, before)
   claim result.text_size() == text.size()

@@ -34,6 +34,7 @@ pub Matches is Iterator {
   // This is inlined in the caller's loop, which only makes a call when a batch runs out.
   inline fn next(edit self) -> Int? {
     claim never allocates
+    claim never panics
     claim terminates
     claim @text_size() == (old self).text_size()
     claim if result is some(at) {
@@ -63,6 +64,7 @@ pub Matches is Iterator {
 
 // The bytes of the buffer that this search has looked at so far, counting a byte again each time.
 pub fn Matches.examined(self) -> Int {
+  claim never panics
   claim 0 <= result <= 5 * @text_size()
 
   @search.examined()

@@ -94,6 +94,7 @@ pub fn Plan.new(pattern: [u8], direction: Direction) -> Plan {
   for distance in reverse 0..longest {
     invariant are_safe_skips(skips, direction.view(pattern), distance)
     invariant every skip in skips { skip <= longest }
+    invariant every byte in 0..256 { counts[byte] == 0 or skips[byte] < longest }
 
     byte = direction.byte(pattern, pattern.size - 1 - distance)
     skips[byte] = u16(distance)
@@ -109,7 +110,9 @@ pub fn Plan.new(pattern: [u8], direction: Direction) -> Plan {
 
 // Guesses where the pattern is least like the text, for the sieve to test. That's at a byte which
 // is rare in it, or else at the cut, where it's least repetitive. Any guess finds the same matches.
-fn telling_offset(size: Int, cut: Int, skips: [u16; 256], counts: [u16; 256]) -> Int {
+fn telling_offset(size: Size, cut: Size, skips: [u16; 256], counts: [u16; 256]) -> Size {
+  proved require every byte in 0..256 { counts[byte] == 0 or skips[byte] < size }
+
   if size <= block_size { return cut }
 
   var offset = cut, fewest = min(size, max_skip) / block_size + 1

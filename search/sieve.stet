@@ -98,7 +98,7 @@ spec fn has_all(offsets: [u64; max_values], size: Int, left: u64) -> Bool {
 }
 
 // `center` is the offset in the pattern that the segment should surround.
-pub fn Sieve.new(pattern: [u8], direction: Direction, center: Int) -> Sieve {
+pub fn Sieve.new(pattern: [u8], direction: Direction, center: Size) -> Sieve {
   claim result.pattern == direction.view(pattern)
 
   size = min(pattern.size, block_size)

@@ -339,7 +339,7 @@ inline fn Search.leap(edit self, direction: Direction, grams: Grams) -> Bool {
     and grams.pattern == @pattern
     and @pattern.size >= min_pattern_size
   claim @follows(old self) and result == (@window > old @window)
-  claim result or @credit() >= min((old self).credit(), 1)
+  claim result or @slack() >= min((old self).slack(), 1)
 
   if @window < @next_leap or @credit() < leap_price { return false }
   from = @window
