@@ -225,6 +225,7 @@ inline fn Search.reach(self) -> Int { min(2 * (@window - @first_window), max_win
 inline fn Search.next_windows(edit self, direction: Direction) -> Batch {
   proved require @is_valid() and not @has_sifted_matches() and @window <= @last_window()
   proved require direction == @plan.direction
+  claim terminates
   claim @has_reported(old self, result)
 
   if @pattern.is_empty() {

@@ -101,3 +101,13 @@ test "a leap counts a whole sample where it can't rule one out" {
   pattern = concat([List.filled(100, u8(0)), [1], List.filled(99, u8(0))])
   expect examined_by_pass(Searcher(pattern), buffer) == 1 + 48 + 1 + 2 * 64
 }
+
+test "a search that spends nearly all of its credit stays within the limit" {
+  // A generated search found this one. The sieve keeps passing windows that differ at one byte.
+  unit: List<u8> = [7, 12, 8, 4, 6, 4, 2, 13, 17, 7, 11, 14, 12, 10, 12, 15]
+  text = List.filled_by(2986, i => unit[i % unit.size])
+  var pattern = text[..149].list()
+  pattern[64] = 12
+  examined = examined_by_pass(Searcher(pattern), with_gap(text, 0, [0]))
+  expect 49 * text.size / 10 <= examined <= per_text_byte * text.size
+}
