@@ -49,7 +49,7 @@ To visit many matches, use an iterator. It remembers what it has read from one m
 An edit or a move that reaches outside the buffer is the caller's mistake, and panics.
 
 ## How it works
-It's Crochemore and Perrin's two-way algorithm (search/two_way.stet), with a critical cut, a period and a bad-byte table for each direction (search/plan.stet). Besides skipping by that table, it takes three shortcuts:
+It's Crochemore and Perrin's two-way algorithm (search/two_way.stet), with a critical cut and a period (search/cut.stet) and a bad-byte table (search/plan.stet) for each direction. Besides skipping by that table, it takes three shortcuts:
 - A sieve rules out places in bulk with vector instructions (search/sieve.stet). It tests two of the pattern's bytes, or up to 64 where two aren't enough.
 - A pattern of 200 bytes or more leaps over any text with 16 bytes in a row that it lacks (search/grams.stet).
 - Where matches come a short period apart, it just measures how long the text keeps repeating (search/cycle.stet).
@@ -70,15 +70,34 @@ These are rough times for a whole pass over 100 MB, on one core of a shared 2.3 
 Preparing a short pattern takes about 200 ns, and finding a match a few bytes away about 40 ns. To time a hex editor's work on a 100 MB disk image, run `stet build bench/editor.stet -o tmp/editor && tmp/editor`.
 
 ## What's proved and what's tested
-**Proved, or enforced by the compiler**
-- An insert, a delete or an overwrite changes just the bytes that it's asked to, moving the gap changes none, and reading gives the buffer's contents.
+**Proved, for every buffer, gap, pattern and cursor**
+- A search finds exactly what a byte-by-byte search would, in either direction. `find_next` and `find_previous` return the nearest match, and none only if there isn't one. The iterators yield every match once, in order, and nothing else.
+- A call of `find_next` or `find_previous`, or a whole pass of an iterator, examines at most 5 bytes for each byte of the buffer, counting all that a vector or a word loads.
+- Preparing takes a number of steps that's linear in the pattern's length, and `examined()` then reports at most 15 for each of its bytes.
+- Preparing and searching never panic, and never loop forever.
+- An insert, a delete or an overwrite changes just the bytes that it's asked to, moving the gap changes none, and reading gives the buffer's contents. None of those panics, unless an edit or a move reaches outside the buffer.
+
+The claims are in gapsearch.stet, buffer.stet and search/matches.stet, and those about a whole pass are in proved.stet. The byte-by-byte search that they refer to is in search/model.stet, and the reasons are in search/proofs/.
+
+**Enforced by the compiler**
 - Searching can't alter the buffer or move the gap, since it only has read access.
-- Preparing a pattern and searching never allocate memory, and never loop forever.
+- Preparing a pattern and searching never allocate memory.
+- The search can't read the buffer without counting. It holds the bytes only in a type whose one way of giving them out is proved to count them, and it can't start a second count.
+
+**Where the proofs stop**
+- The limit of 5 is on reads of the buffer. It leaves out prefetch hints, which load nothing that the search can see, and it isn't a limit on time. It covers one call or one pass, and not a loop of `find_next`.
+- A searcher's `examined()` is added up by the code that prepares it. The limit on preparing's steps doesn't rely on that sum.
+- Running out of memory, when an insert grows the buffer or `list()` copies it, isn't covered.
+- The proofs assume that Stet's compiler and standard library are right.
 
 **Only tested**
-- A search finds exactly what a byte-by-byte search would. The two are compared in both directions on every text of up to eight 0s and 1s, with every pattern of up to five and every gap, and on generated runs, repeats, Fibonacci and Thue-Morse words, random bytes and mixtures of those.
-- A whole pass examines at most 5 bytes for each byte of the buffer, counting all that a vector or a word loads. Preparing takes at most 12 comparisons and lookups for each byte of the pattern.
-- Sixteen hostile searches of 100 MB each find the right number of matches, in both directions, within that limit.
+- Preparing counts at most 12 comparisons and lookups for each byte of the pattern, which is tighter than the 15 that's proved.
+- The shortcuts pay off: long patterns skip most of a text, and a search for one match doesn't read far past it.
+- Sixteen hostile searches of 100 MB, in each direction, finish within two minutes in all.
+
+The tests also compare searches with a plain one, on every short text of 0s and 1s and on generated awkward samples, and run each shortcut with its credit nearly spent.
 
 **Checked at run time**
-- The package isn't proved never to panic. Each index and sum that the compiler couldn't prove safe is checked as it runs.
+- That an edit or a move stays inside the buffer.
+
+`stet add` still reports some unproved guards, and one loop that may not terminate. It only makes a brief check, which leaves out the claims. Those prove that the loop ends, and that no guard fails on a valid call. To prove them again in your own project, run `stet prove deps`.
