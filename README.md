@@ -88,7 +88,7 @@ The claims are in gapsearch.stet, buffer.stet and search/matches.stet, and those
 - The limit of 5 is on reads of the buffer. It leaves out prefetch hints, which load nothing that the search can see, and it isn't a limit on time. It covers one call or one pass, and not a loop of `find_next`.
 - A searcher's `examined()` is added up by the code that prepares it. The limit on preparing's steps doesn't rely on that sum.
 - Running out of memory, when an insert grows the buffer or `list()` copies it, isn't covered.
-- The proofs assume that Stet's compiler and standard library are right.
+- The proofs assume that Stet's compiler, its standard library and its model of steps are right.
 
 **Only tested**
 - Preparing counts at most 12 comparisons and lookups for each byte of the pattern, which is tighter than the 15 that's proved.

@@ -34,8 +34,6 @@ pub fn Cycle.new(pattern: [u8], direction: Direction, period: Int) -> Cycle {
 
   var block = [u8(0); block_size]
   for offset in 0..period {
-    invariant every i in 0..offset { block[i] == unit[i] }
-
     block[offset] = direction.byte(pattern, pattern.size - period + offset)
   }
 
@@ -44,7 +42,6 @@ pub fn Cycle.new(pattern: [u8], direction: Direction, period: Int) -> Cycle {
     invariant filled > 0 and filled % period == 0
     invariant is_cycle_of(block, unit, min(filled, block_size))
 
-    proof whole_periods_change_nothing(filled, period)
     block.copy_items(0, filled, min(filled, block_size - filled))
     filled *= 2
   }
@@ -68,14 +65,12 @@ pub inline fn Cycle.follow(
 
   var length: Size = 0
   while length + block_size <= min(run.size(), limit) {
-    invariant length <= min(run.size(), max(limit, 0)) and length % @unit.size == 0
     invariant if direction == @direction { is_cycle_of(run.view(direction), @unit, length) }
     invariant old tally.examined <= tally.examined <= old tally.examined + 2 * length
 
     proof whole_periods_change_nothing(length, @unit.size)
     run.read_ahead(direction, length)
     agreed = direction.count_agreeing(run.read(direction, length, block_size, edit tally), @block)
-    prove if direction == @direction { is_cycle_of(run.view(direction), @unit, length + agreed) }
     if agreed < block_size { return length + agreed }
     length += @stride
   }

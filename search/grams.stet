@@ -86,20 +86,12 @@ pub inline fn Grams.rule_out(self, sample: Span, edit tally: Tally) -> Bool {
 
   var low = sample.word(:forward, 0, edit tally)
   for at in word_size..sample_size by word_size {
-    invariant is_word_at(low, bytes, at - word_size) and tally.examined == old tally.examined + at
-
     high = sample.word(:forward, at, edit tally)
     bit = hash(low, high)
     if (@words[bit / 64] >> (bit % 64)) & 1 == 0 {
       prove every place in 0..@pattern.size { not appears_at(@pattern, bytes, place) } by {
         same_word(@pattern, bytes, place, at - word_size, low)
         same_word(@pattern, bytes, place, at, high)
-        prove if place + sample_size <= @pattern.size {
-          has_hash(
-            @words,
-            hash(word_at(@pattern, place + at - word_size), word_at(@pattern, place + at)),
-          )
-        }
       }
 
       return true

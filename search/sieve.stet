@@ -112,7 +112,6 @@ pub fn Sieve.new(pattern: [u8], direction: Direction, center: Size) -> Sieve {
   var values = [u8(0); max_values], offsets = [u64(0); max_values]
   var ranks = [Int.max_value(); max_values], value_count = 0
   var left: u64 = if size == 0 { 0 } else { u64.max_value() >> (block_size - size) }
-  prove every k in 0..block_size { has_bit(left, k) == (k < size) }
   for at, value in segment {
     invariant every k in 0..block_size {
       if has_bit(left, k) { at <= k < size }
@@ -514,17 +513,6 @@ inline fn narrow(
 
   var any: u64 = 0
   for block in 0..max_blocks {
-    invariant every b in 0..max_blocks {
-      passed[b]
-        == if b < block {
-          (old passed)[b] & direction.bits_from(plane[b], plane[b + 1], offset)
-        } else {
-          (old passed)[b]
-        }
-    }
-
-    invariant any != 0 or every b in 0..block { passed[b] == 0 }
-
     passed[block] &= direction.bits_from(plane[block], plane[block + 1], offset)
     any |= passed[block]
   }

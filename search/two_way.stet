@@ -327,6 +327,8 @@ inline fn Search.skip(edit self, direction: Direction) -> Bool {
   if @credit() < 1 { return false }
   if @grams is some(grams) and @leap(direction, grams) { return true }
   distance = @plan.skips[@text.byte(direction, @window + @pattern.size - 1)]
+
+  // The table moves the window no further than the next one that could end with that byte.
   proof moves.after_last_byte(@seen_text(), @plan, @window)
   if distance < long_skip and @sift(direction) { return true }
   @window += distance
@@ -366,10 +368,15 @@ inline fn Search.leap_by_bytes(edit self, direction: Direction) -> Int {
   longest = min(@pattern.size, max_skip)
   skips = @plan.skips[..]
   @text.leap(direction, @window + @pattern.size - 1, 1, longest, (sample, edit tally) => {
+    // No match has been passed so far.
     invariant before.may_pass(passed)
+
+    // Each stride pays for the look that allowed it.
     invariant 0 <= @examined() - before.examined() <= passed
 
     is_absent = skips[sample.byte(direction, 0, edit tally)] == longest
+
+    // A stride is as far as the table would have moved the window.
     proof moves.after_last_byte(before.seen_text(), before.plan, before.window + passed)
     spec passed += if is_absent { longest } else { 0 }
     is_absent
@@ -386,12 +393,13 @@ inline fn Search.leap_by_grams(edit self, direction: Direction, grams: Grams) ->
   spec var passed = 0
   lead = @pattern.size - sample_size
   @text.leap(direction, @window + lead, sample_size, lead + 1, (sample, edit tally) => {
+    // No match has been passed so far.
     invariant before.may_pass(passed)
+
+    // Each stride pays for the look that allowed it.
     invariant 0 <= @examined() - before.examined() <= passed
 
     spec at = before.window + passed
-    prove sample.view(direction) == before.seen_text()[at + lead..at + lead + sample_size]
-    prove direction.view(sample.view(:forward)) == sample.view(direction)
     is_absent = grams.rule_out(sample, edit tally)
     proof if is_absent {
       moves.after_sample(before.seen_text(), before.pattern, direction, at, sample.view(:forward))

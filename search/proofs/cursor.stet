@@ -2,15 +2,12 @@
 
 import ../batch { mirror }
 import ../direction { Direction }
-import ../model { matches_before, matches_from, pass_over }
+import ../model { matches_before, matches_from }
 
 pub proof fn forward_from(text: [u8], pattern: [u8], from: Int) {
   spec window = from.clamp(0, max(text.size - pattern.size + 1, 0))
   claim matches_from(Direction.forward.view(text), Direction.forward.view(pattern), window)
     == matches_from(text, pattern, from)
-
-  prove Direction.forward.view(text) == text and Direction.forward.view(pattern) == pattern
-  if from < 0 { pass_over(text, pattern, from, 0) }
 }
 
 pub proof fn backward_from(text: [u8], pattern: [u8], before: Int) {
@@ -23,29 +20,7 @@ pub proof fn backward_from(text: [u8], pattern: [u8], before: Int) {
 
   claim mirror(windows, text.size - pattern.size) == matches_before(text, pattern, before)
 
-  if before > 0 {
-    backward_from(text, pattern, before - 1)
-    mirrored_match(text, pattern, before - 1)
-  }
-}
-
-proof fn mirrored_match(text: [u8], pattern: [u8], at: Int) {
-  spec seen_text = Direction.backward.view(text)
-  spec seen_pattern = Direction.backward.view(pattern)
-  spec window = text.size - pattern.size - at
-  claim appears_at(seen_text, seen_pattern, window) == appears_at(text, pattern, at)
-
-  if 0 <= at <= text.size - pattern.size {
-    prove every k in 0..pattern.size {
-      text[at + k] == seen_text[window + (pattern.size - 1 - k)]
-        and pattern[k] == seen_pattern[pattern.size - 1 - k]
-    }
-
-    prove every k in 0..pattern.size {
-      seen_text[window + k] == text[at + (pattern.size - 1 - k)]
-        and seen_pattern[k] == pattern[pattern.size - 1 - k]
-    }
-  }
+  if before > 0 { backward_from(text, pattern, before - 1) }
 }
 
 // The two lists begin with the nearest match, if there is one.

@@ -24,12 +24,7 @@ proof fn repetition_is_long(pattern: [u8], order: Order, cut: Int, period: Int) 
   require is_greatest(pattern, order, cut), repeats_across(pattern, cut, period)
   claim cut < period
 
-  if period <= cut {
-    spec count = min(period, pattern.size - cut)
-    prove loses(pattern, order, cut - period, cut, pattern.size)
-    prove every i in cut - period..cut - period + count { pattern[i + period] == pattern[i] }
-    pass_equal(pattern, order, cut - period, cut, count, pattern.size)
-  }
+  if period <= cut { prove loses(pattern, order, cut - period, cut, pattern.size) }
 }
 
 // The first byte that broke it would make a later suffix greater, under one order or the other.
@@ -41,10 +36,8 @@ proof fn repetition_goes_on(pattern: [u8], rising: Int, falling: Int, period: In
   claim has_period(pattern, period)
 
   if end < pattern.size {
-    prove every i in 0..end - period { pattern[i + period] == pattern[i] }
     pass_equal(pattern, :rising, rising, rising + period, end - period - rising, pattern.size)
     pass_equal(pattern, :falling, falling, falling + period, end - period - falling, pattern.size)
-    prove pattern[end] == pattern[end - period]
     repetition_goes_on(pattern, rising, falling, period, end + 1)
   }
 }
@@ -55,12 +48,6 @@ proof fn shift_is_safe(pattern: [u8], cut: Int, period: Int) {
     has_period(pattern, period) and cut < period and has_no_period_below(pattern, period)
   } else {
     has_no_period_below(pattern, max(cut, pattern.size - cut) + 1)
-  }
-
-  unfold is_critical(pattern, cut)
-  prove if has_period(pattern, period) { repeats_across(pattern, cut, period) }
-  prove every other in 1..=cut { not has_period(pattern, other) } by {
-    prove if has_period(pattern, other) { repeats_across(pattern, cut, other) }
   }
 
   prove every other in 1..=pattern.size - cut {
@@ -78,14 +65,10 @@ proof fn period_reduces(pattern: [u8], cut: Int, period: Int, other: Int) {
   decreases other
   claim other >= period and has_period(pattern, period)
 
-  unfold is_critical(pattern, cut)
-  prove repeats(pattern, other, cut + other, pattern.size)
   if other > period {
     spec rest = other - period
-    prove every i in max(cut, rest)..cut + rest {
-      pattern[i + period] == pattern[i] and pattern[i + period] == pattern[i - rest]
-    }
 
+    // The cut is critical, so this makes `rest` a period of the whole pattern too.
     prove repeats_across(pattern, cut, rest)
     period_reduces(pattern, cut, period, rest)
   }

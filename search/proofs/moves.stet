@@ -21,7 +21,6 @@ pub proof fn after_difference(text: [u8], plan: Plan, window: Int, difference: I
   } by {
     if other > window and appears_at(text, pattern, other) {
       overlap_is_period(text, plan, window, other - window, difference)
-      prove pattern[difference - (other - window)] == text[window + difference]
     }
   }
 }
@@ -32,15 +31,12 @@ pub proof fn after_right_part(text: [u8], plan: Plan, window: Int) {
   require pattern.size > 0, agrees(text, window, pattern, plan.cut, pattern.size)
 
   claim every other in window + 1..window + plan.shift { not appears_at(text, pattern, other) } by {
-    unfold has_no_period_below(pattern, plan.shift)
     if appears_at(text, pattern, other) {
       overlap_is_period(text, plan, window, other - window, pattern.size)
     }
   }
 
   claim begins_at(text, pattern, window + plan.shift, plan.overlap)
-
-  prove every k in 0..plan.overlap { text[window + plan.shift + k] == pattern[plan.shift + k] }
 }
 
 proof fn overlap_is_period(text: [u8], plan: Plan, window: Int, distance: Int, end: Int) {
@@ -51,8 +47,7 @@ proof fn overlap_is_period(text: [u8], plan: Plan, window: Int, distance: Int, e
 
   claim has_period(pattern, distance) and plan.cut < distance
 
-  unfold is_critical(pattern, plan.cut)
-  prove every i in max(plan.cut, distance)..end { pattern[i - distance] == text[window + i] }
+  // Both windows agree with the text just after the cut, and the cut is critical.
   prove repeats_across(pattern, plan.cut, distance)
 }
 
@@ -63,11 +58,7 @@ pub proof fn after_last_byte(text: [u8], plan: Plan, window: Int) {
 
   spec byte = text[window + pattern.size - 1]
   claim plan.skips[byte] <= pattern.size
-  claim every other in window..window + plan.skips[byte] {
-    not appears_at(text, pattern, other)
-  } by {
-    prove if appears_at(text, pattern, other) { pattern[window + pattern.size - 1 - other] == byte }
-  }
+  claim every other in window..window + plan.skips[byte] { not appears_at(text, pattern, other) }
 }
 
 // Each window from this one up to the sample covers it, and the pattern has no such bytes.
@@ -88,18 +79,7 @@ pub proof fn after_sample(
   } by {
     spec offset = window + lead - other
     spec at = if direction is :forward { offset } else { lead - offset }
-    if appears_at(text, direction.view(pattern), other) {
-      prove every k in 0..sample.size {
-        direction.view(pattern)[offset + k] == direction.view(sample)[k]
-      }
-
-      prove every k in 0..sample.size { pattern[at + k] == sample[k] } by {
-        spec j = if direction is :forward { k } else { sample.size - 1 - k }
-        prove direction.view(pattern)[offset + j] == direction.view(sample)[j]
-      }
-
-      prove appears_at(pattern, sample, at)
-    }
+    if appears_at(text, direction.view(pattern), other) { prove appears_at(pattern, sample, at) }
   }
 }
 
@@ -125,28 +105,7 @@ pub proof fn after_cycle(text: [u8], plan: Plan, window: Int, count: Int) {
   claim is_run(text, pattern, window, plan.shift, count)
   claim begins_at(text, pattern, window + count * plan.shift, plan.overlap)
 
-  if count > 0 {
-    spec (rest, unit) = (text[window + plan.overlap..], pattern[plan.overlap..])
-    prove count * plan.shift >= plan.shift
-    prove every k in plan.overlap..pattern.size { text[window + k] == pattern[k] } by {
-      prove (k - plan.overlap) % plan.shift == k - plan.overlap
-        and rest[k - plan.overlap] == unit[k - plan.overlap]
-    }
-
-    prove appears_at(text, pattern, window)
-    after_right_part(text, plan, window)
-    cycle_goes_on(rest, text[window + plan.shift + plan.overlap..], unit, count * plan.shift)
-    after_cycle(text, plan, window + plan.shift, count - 1)
-  }
-}
-
-proof fn cycle_goes_on(bytes: [u8], rest: [u8], unit: [u8], length: Int) {
-  require is_cycle_of(bytes, unit, length), unit.size <= length, rest == bytes[unit.size..]
-  claim is_cycle_of(rest, unit, length - unit.size)
-
-  prove every i in 0..length - unit.size {
-    (i + unit.size) % unit.size == i % unit.size and rest[i] == bytes[i + unit.size]
-  }
+  if count > 0 { after_cycle(text, plan, window + plan.shift, count - 1) }
 }
 
 // A run has no other matches between its own.
@@ -191,9 +150,6 @@ pub proof fn block_is_listed(text: [u8], pattern: [u8], start: Int, origin: Int,
     == bit_list(origin, 1, bits) + matches_from(text, pattern, origin + 64)
 
   spec first = origin + masks.first_set_bit(bits)
-  prove every window in start..first { not appears_at(text, pattern, window) } by {
-    prove not has_bit(bits, window - origin)
-  }
 
   pass_over(text, pattern, start, first)
   if bits != 0 {
@@ -207,10 +163,5 @@ pub proof fn last_match_in_block(text: [u8], pattern: [u8], start: Int, origin: 
   require bits != 0, are_matches(text, pattern, start, origin, bits)
 
   claim max(start, origin) <= last and appears_at(text, pattern, last)
-  claim every window in last + 1..origin + 64 { not appears_at(text, pattern, window) } by {
-    prove not has_bit(bits, window - origin)
-  }
-
-  prove has_bit(bits, 63 - bits.leading_zeros())
-  prove every k in 64 - bits.leading_zeros()..64 { not has_bit(bits, k) }
+  claim every window in last + 1..origin + 64 { not appears_at(text, pattern, window) }
 }

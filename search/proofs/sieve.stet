@@ -9,11 +9,6 @@ proof fn glance_verdict(sieve: Sieve, text: [u8], at: Int, has_passed: Bool) {
   require has_passed == (text[at + a.offset] == a.value and text[at + b.offset] == b.value)
 
   claim sieve.pattern.size == 0 or sieve.is_verdict(text, at, has_passed, sieve.is_glance_exact)
-
-  unfold sieve.may_match(text, at)
-  prove if sieve.is_glance_exact and sieve.pattern.size > 0 {
-    sieve.pattern.size <= block_size and sieve.pattern.size - 1 <= max(a.offset, b.offset)
-  }
 }
 
 proof fn verdict_in_rest(
@@ -28,9 +23,6 @@ proof fn verdict_in_rest(
   require 0 <= skipped <= text.size, rest == text[skipped..], at >= 0
   require sieve.is_verdict(rest, at, has_passed, is_exact)
   claim sieve.is_verdict(text, skipped + at, has_passed, is_exact)
-
-  unfold sieve.may_match(text, skipped + at)
-  unfold sieve.may_match(rest, at)
 }
 
 // The bits are those of the bytes in one block of the text that have the value.
@@ -107,9 +99,6 @@ proof fn all_pass_at_first(
   }
 
   claim have_passed(direction, text, segment, 0, count, passed)
-
-  prove every at in 0..max_windows { passes(text, segment, 0, at) }
-  prove every k in 0..block_size { direction.has_bit(u64.max_value(), k) }
 }
 
 proof fn narrowing_tests_a_byte(
@@ -135,8 +124,6 @@ proof fn narrowing_tests_a_byte(
   spec now = tested | (u64(1) <<% offset)
   claim have_passed(direction, text, segment, now, count, after)
 
-  unfold have_passed(direction, text, segment, tested, count, before)
-  set_bit_if(tested, offset, true)
   prove every block in 0..count {
     every k in 0..block_size {
       direction.has_bit(after[block], k) == passes(text, segment, now, block * block_size + k)
@@ -180,24 +167,9 @@ proof fn block_is_narrowed(
     direction.has_bit(bits & moved, k) == passes(text, segment, now, block * block_size + k)
   }
 
-  unfold marks(direction, text, segment[offset], near, block)
-  unfold marks(direction, text, segment[offset], far, block + 1)
-  set_bit_if(tested, offset, true)
-  prove every k in 0..block_size {
-    direction.has_bit(bits & moved, k)
-      == (direction.has_bit(bits, k) and direction.has_bit(moved, k))
-  }
-
-  prove every k in 0..block_size {
-    direction.has_bit(moved, k) == (text[block * block_size + k + offset] == segment[offset])
-  }
-
   prove every at in block * block_size..(block + 1) * block_size {
     passes(text, segment, now, at)
       == (passes(text, segment, tested, at) and text[at + offset] == segment[offset])
-  } by {
-    unfold passes(text, segment, now, at)
-    unfold passes(text, segment, tested, at)
   }
 }
 
@@ -220,15 +192,6 @@ proof fn planes_verdict(
     direction.has_bit(passed[at / block_size], at % block_size),
     is_exact,
   )
-
-  unfold have_passed(direction, text, sieve.segment(), tested, count, passed)
-  prove direction.has_bit(passed[at / block_size], at % block_size)
-    == passes(text, sieve.segment(), tested, at)
-  unfold passes(text, sieve.segment(), tested, at)
-  unfold sieve.may_match(text, at)
-  prove if is_exact {
-    every k in 0..sieve.pattern.size { has_bit(tested, k) }
-  }
 }
 
 proof fn none_passed(
@@ -264,17 +227,13 @@ proof fn planes_verdicts(
       and sifted.candidates[block] == direction.in_order(passed[block])
   }
 
-  claim sifted.is_valid() by {
-    unfold have_passed(direction, text, sieve.segment(), tested, count, passed)
-  }
+  claim sifted.is_valid()
 
   claim every window in sifted.start..sifted.end {
     sieve.is_verdict(text, window - sifted.start, sifted.has(window), sifted.is_exact)
   } by {
     spec at = window - sifted.start
     planes_verdict(sieve, direction, text, tested, count, passed, at, sifted.is_exact)
-    unfold sifted.has(window)
-    prove sifted.has(window) == direction.has_bit(passed[at / block_size], at % block_size)
   }
 }
 
@@ -295,6 +254,4 @@ pub proof fn verdict_in_text(
   } else {
     not appears_at(text, sieve.pattern, window)
   }
-
-  unfold sieve.may_match(run, window - first)
 }

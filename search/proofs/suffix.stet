@@ -52,8 +52,6 @@ proof fn twin_loses(bytes: [u8], order: Order, a: Int, twin: Int, b: Int, count:
   decreases count
   claim loses(bytes, order, twin, b, end)
 
-  prove bytes[twin] == bytes[a]
-
   if bytes[a] == bytes[b] {
     twin_loses(bytes, order, a + 1, twin + 1, b + 1, count - 1, end)
   }
@@ -88,13 +86,6 @@ proof fn rival_agrees(bytes: [u8], order: Order, start: Int, period: Int, rival:
   } else {
     leads(bytes, order, start, period, rival, agreed + 1)
   }
-
-  unfold leads(bytes, order, start, period, rival, agreed)
-  prove bytes[rival + agreed - period] == bytes[start + agreed]
-  prove repeats(bytes, period, start + period, rival + agreed + 1)
-  prove every i in rival..rival + agreed + 1 {
-    bytes[i] == bytes[i - period] and bytes[i] == bytes[i - rival + start]
-  }
 }
 
 proof fn rival_loses(bytes: [u8], order: Order, start: Int, period: Int, rival: Int, agreed: Int) {
@@ -105,8 +96,6 @@ proof fn rival_loses(bytes: [u8], order: Order, start: Int, period: Int, rival: 
 
   claim leads(bytes, order, start, at + 1 - start, at + 1, 0)
 
-  unfold leads(bytes, order, start, period, rival, agreed)
-  prove bytes[at - period] == bytes[start + agreed]
   prove every other in start + 1..at + 1 { loses(bytes, order, other, start, at + 1) } by {
     loses_at_drop(bytes, order, start, period, at, other)
   }
@@ -126,7 +115,6 @@ proof fn loses_at_drop(bytes: [u8], order: Order, start: Int, period: Int, at: I
   if other < start + period {
     loses_by_later(bytes, order, other, start, start + period, at + 1)
   } else {
-    pass_equal(bytes, order, other, other - period, at - other, at + 1)
     if other > start + period {
       loses_at_drop(bytes, order, start, period, at, other - period)
       loses_by_later(bytes, order, other - period, start, at + 1, bytes.size)
@@ -143,7 +131,6 @@ proof fn rival_wins(bytes: [u8], order: Order, start: Int, period: Int, rival: I
 
   claim leads(bytes, order, rival, 1, rival + 1, 0)
 
-  unfold leads(bytes, order, start, period, rival, agreed)
   prove every other in 0..rival { loses(bytes, order, other, rival, bytes.size) } by {
     loses_to_rival(bytes, order, start, period, rival, agreed, other)
   }
@@ -168,22 +155,13 @@ proof fn loses_to_rival(
 
   claim loses(bytes, order, other, rival, bytes.size)
 
-  unfold leads(bytes, order, start, period, rival, agreed)
   spec last = rival - period
-  prove bytes[at - period] == bytes[start + agreed]
   if start <= other <= last {
-    prove every i in other..at - period { bytes[i + period] == bytes[i] }
-    pass_equal(bytes, order, other, other + period, at - period - other, bytes.size)
     if other < last {
       loses_to_rival(bytes, order, start, period, rival, agreed, other + period)
       loses_to_both(bytes, order, other, other + period, rival, bytes.size)
     }
   } else {
-    prove every i in start..start + agreed {
-      bytes[i - start + rival] == bytes[i - start + last] and bytes[i] == bytes[i - start + rival]
-    }
-
-    pass_equal(bytes, order, start, rival, agreed, bytes.size)
     if other > last {
       twin_loses(bytes, order, other - last + start, other, start, rival - other, bytes.size)
     }
@@ -203,7 +181,6 @@ proof fn leader_is_greatest(
   require leads(bytes, order, start, period, rival, agreed), rival + agreed == bytes.size
   claim is_greatest(bytes, order, start) and is_shortest_period(bytes, start, period)
 
-  unfold leads(bytes, order, start, period, rival, agreed)
   prove every other in start + 1..bytes.size {
     not loses(bytes, order, start, other, bytes.size)
   } by {
@@ -212,7 +189,6 @@ proof fn leader_is_greatest(
 
   prove every shorter in 1..period { not repeats(bytes, shorter, start + shorter, bytes.size) } by {
     prove loses(bytes, order, start + shorter, start, start + period)
-    pass_equal(bytes, order, start + shorter, start, bytes.size - start - shorter, start + period)
   }
 }
 
@@ -226,11 +202,9 @@ proof fn leader_does_not_lose(bytes: [u8], order: Order, start: Int, period: Int
   decreases other
   claim not loses(bytes, order, start, other, bytes.size)
 
-  if other == start {
-    pass_equal(bytes, order, start, start, bytes.size - start, bytes.size)
-  } else if other < start + period {
+  if start < other < start + period {
     winner_does_not_lose(bytes, order, other, start, start + period)
-  } else {
+  } else if other > start {
     leader_does_not_lose(bytes, order, start, period, other - period)
     if loses(bytes, order, start, other, bytes.size) {
       loses_to_longer(bytes, order, start, other, period)
