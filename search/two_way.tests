@@ -3,6 +3,9 @@
 
 import ./grams
 
+// A search that has come this far may read ahead.
+const start_window = 600
+
 // Runs one step with each amount of credit that's near a shortcut's price. The step returns the
 // bytes that the plain algorithm would have read in its place.
 fn check_each_credit(
@@ -11,11 +14,14 @@ fn check_each_credit(
   direction: Direction,
   step: fn(edit Search) -> Int,
 ) {
+  // The search only takes a step at a window where the pattern fits.
+  require 0 < pattern.size <= text.size - start_window
+
   buffer = GapBuffer(text)
   plan = Plan(pattern, direction)
   grams = grams.of(pattern)
   var search = Search(buffer, pattern, plan, grams, 0)
-  search.window = 600  // This lets it read ahead.
+  search.window = start_window
   while search.credit() >= -1 {
     if search.credit() < 1400 {
       var trial = copy search
@@ -53,7 +59,7 @@ test "following a run spends no more than its credit" {
   direction = each(Direction.all)
   unit = zeros(each(0, 32)) + [1]
   text = unit.repeat(1980 / unit.size)
-  pattern = direction.part(text, 600, 2 * unit.size)
+  pattern = direction.part(text, start_window, 2 * unit.size)
   check_each_credit(pattern, text, direction, (edit search) => {
     _ = search.count_repeats(direction)
     0
