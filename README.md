@@ -73,7 +73,7 @@ Preparing a short pattern takes about 200 ns, and finding a match a few bytes aw
 **Proved, for every buffer, gap, pattern and cursor**
 - A search finds exactly what a byte-by-byte search would, in either direction. `find_next` and `find_previous` return the nearest match, and none only if there isn't one. The iterators yield every match once, in order, and nothing else.
 - A call of `find_next` or `find_previous`, or a whole pass of an iterator, examines at most 5 bytes for each byte of the buffer, counting all that a vector or a word loads.
-- Preparing takes a number of steps that's linear in the pattern's length, and `examined()` then reports at most 15 for each of its bytes.
+- Preparing counts at most 15 comparisons and lookups for each byte of the pattern.
 - Preparing and searching never panic, and never loop forever.
 - An insert, a delete or an overwrite changes just the bytes that it's asked to, moving the gap changes none, and reading gives the buffer's contents. None of those panics, unless an edit or a move reaches outside the buffer.
 
@@ -82,18 +82,18 @@ The claims are in gapsearch.stet, buffer.stet and search/matches.stet, and those
 **Enforced by the compiler**
 - Searching can't alter the buffer or move the gap, since it only has read access.
 - Preparing a pattern and searching never allocate memory.
-- The search can't read the buffer without counting. It holds the bytes only in a type whose one way of giving them out is proved to count them, and it can't start a second count.
+- The search holds the buffer's bytes only in a type whose one way of giving them out is proved to count them, and it never creates a second counter.
 
 **Where the proofs stop**
-- The limit of 5 is on reads of the buffer. It leaves out prefetch hints, which load nothing that the search can see, and it isn't a limit on time. It covers one call or one pass, and not a loop of `find_next`.
-- A searcher's `examined()` is added up by the code that prepares it. The limit on preparing's steps doesn't rely on that sum.
+- The limit of 5 is on reads of the buffer. It leaves out prefetch hints, which load nothing that the search can see, and it isn't a limit on time. It covers one call or one pass, and not a loop of `find_next`. A later change that read through a copy of the counter would go unseen.
+- A searcher's `examined()` is added up by the code that prepares it. That the sum leaves nothing out isn't proved.
 - Running out of memory, when an insert grows the buffer or `list()` copies it, isn't covered.
-- The proofs assume that Stet's compiler, its standard library and its model of steps are right.
+- The proofs assume that Stet's compiler and standard library are right.
 
 **Only tested**
 - Preparing counts at most 12 comparisons and lookups for each byte of the pattern, which is tighter than the 15 that's proved.
 - The shortcuts pay off: long patterns skip most of a text, and a search for one match doesn't read far past it.
-- Sixteen hostile searches of 100 MB, in each direction, finish within two minutes in all.
+- Sixteen hostile searches of 100 MB, in each direction, finish within two minutes in all. That includes preparing a pattern of a million bytes.
 
 The tests also compare searches with a plain one, on every short text of 0s and 1s and on generated awkward samples, and run each shortcut with its credit nearly spent.
 

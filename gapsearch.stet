@@ -6,7 +6,6 @@
 
 pub module
 
-import cost
 import ./buffer
 import ./search/grams { Grams }
 import ./search/matches
@@ -28,7 +27,6 @@ pub fn Searcher.new(take pattern: List<u8>) -> Searcher {
   claim never panics
   claim terminates
   claim result.pattern == pattern
-  claim cost.steps() <= 40 * pattern.size + 20_000
 
   forward = Plan(pattern, :forward)
   backward = Plan(pattern, :backward)

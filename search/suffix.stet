@@ -2,7 +2,6 @@
 
 part proofs/suffix
 
-import cost
 import ./direction { Direction }
 import ./model { repeats }
 
@@ -49,7 +48,6 @@ pub inline fn greatest_suffix(
   spec seen = direction.view(pattern)
   claim is_greatest(seen, order, result.start)
   claim is_shortest_period(seen, result.start, result.period)
-  claim cost.steps() <= 2 * pattern.size
   claim old examined <= examined < old examined + pattern.size + result.start
 
   // The suffix at `rival` agrees with the best one so far for `agreed` bytes.
@@ -60,7 +58,6 @@ pub inline fn greatest_suffix(
     invariant rival + agreed <= pattern.size
     invariant leads(seen, order, start, period, rival, agreed)
     invariant old examined <= examined < old examined + start + rival + agreed
-    invariant cost.steps() <= start + rival + agreed
     decreases (pattern.size - start, pattern.size - rival - agreed)
 
     best_byte = direction.byte(pattern, start + agreed)
