@@ -36,6 +36,8 @@ A match is named by the position of its first byte. Matches may overlap, and an 
 
 To visit many matches, use an iterator. It remembers what it has read from one match to the next, while a loop of `find_next` reads each match afresh, which is slow where long matches overlap.
 
+An iterator can't be copied, and `for`, `list()` and `count()` use it up. To read `examined()` after a pass, keep the iterator in a `var`, and call `next()` on it.
+
 ## Editing
 | Call | What it does |
 |-|-|
@@ -82,10 +84,10 @@ The claims are in gapsearch.stet, buffer.stet and search/matches.stet, and those
 **Enforced by the compiler**
 - Searching can't alter the buffer or move the gap, since it only has read access.
 - Preparing a pattern and searching never allocate memory.
-- The search holds the buffer's bytes only in a type whose one way of giving them out is proved to count them, and it never creates a second counter.
+- The search holds the buffer's bytes only in a type whose one way of giving them out is proved to count them, and it never creates or copies a counter.
 
 **Where the proofs stop**
-- The limit of 5 is on reads of the buffer. It leaves out prefetch hints, which load nothing that the search can see, and it isn't a limit on time. It covers one call or one pass, and not a loop of `find_next`. A later change that read through a copy of the counter would go unseen.
+- The limit of 5 is on reads of the buffer. It leaves out prefetch hints, which load nothing that the search can see, and it isn't a limit on time. It covers one call or one pass, and not a loop of `find_next`.
 - A searcher's `examined()` is added up by the code that prepares it. That the sum leaves nothing out isn't proved.
 - Running out of memory, when an insert grows the buffer or `list()` copies it, isn't covered.
 - The proofs assume that Stet's compiler and standard library are right.

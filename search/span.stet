@@ -3,8 +3,9 @@
 
 import ./direction { Direction, is_word_at, word_size }
 
-// The bytes that have been read, counting a byte again each time.
-pub type Tally { pub readonly examined: Int }
+// The bytes that have been read, counting a byte again each time. It's unique, and so is whatever
+// holds it, since reads through a copy would be missing from the original.
+pub unique type Tally { pub readonly examined: Int }
 
 pub fn Tally.new() -> Tally { Tally { examined: 0 } }
 

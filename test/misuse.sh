@@ -26,6 +26,8 @@ refuses() {
     echo "This wasn't refused: $2"
     exit 1
   fi
+
+  grep -q "can't be copied" tmp/misuse.log || { cat tmp/misuse.log; exit 1; }
 }
 
 check 'var found = searcher.matches(buffer)' 'while found.next() is not none {}'
