@@ -79,12 +79,12 @@ Preparing a short pattern takes about 200 ns, and finding a match a few bytes aw
 - Preparing and searching never panic, and never loop forever.
 - An insert, a delete or an overwrite changes just the bytes that it's asked to, moving the gap changes none, and reading gives the buffer's contents. None of those panics, unless an edit or a move reaches outside the buffer.
 
-The claims are in gapsearch.stet, buffer.stet and search/matches.stet, and those about a whole pass are in proved.stet. The byte-by-byte search that they refer to is in search/model.stet, and the reasons are in search/proofs/.
+The claims are in gapsearch.stet, buffer.stet and search/matches.stet, and those about many calls, such as a whole pass, are in proved.stet. The byte-by-byte search that they refer to is in search/model.stet, and the reasons are in search/proofs/.
 
 **Enforced by the compiler**
 - Searching can't alter the buffer or move the gap, since it only has read access.
 - Preparing a pattern and searching never allocate memory.
-- The search holds the buffer's bytes only in a type whose one way of giving them out is proved to count them, and it never creates or copies a counter.
+- A search can't go around its count. It only gets the buffer's bytes through a type that counts each read, and its one counter can't be copied.
 
 **Where the proofs stop**
 - The limit of 5 is on reads of the buffer. It leaves out prefetch hints, which load nothing that the search can see, and it isn't a limit on time. It covers one call or one pass, and not a loop of `find_next`.

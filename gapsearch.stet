@@ -12,6 +12,7 @@ import ./search/matches
 import ./search/model { matches_before, matches_from }
 import ./search/plan { Plan }
 import ./search/proofs/cursor
+import ./search/span { Tally }
 import ./search/two_way { Search, are_prepared }
 
 pub type GapBuffer = buffer.GapBuffer
@@ -56,6 +57,10 @@ pub fn Searcher.find_next(self, text: GapBuffer, from: Int = 0) -> Int? {
   claim if result is some(at) { at >= from and appears_at(bytes, @pattern, at) }
   claim every at in from..(result else bytes.size + 1) { not appears_at(bytes, @pattern, at) }
 
+  // One counter has all of its reads, and that stays within the limit.
+  claim Tally.new.calls.size <= 1
+  claim every Search.next_batch(search) returned _ { search.examined() <= 5 * text.size() }
+
   proof cursor.first_from(bytes, @pattern, from)
   @search_from(text, from).first()
 }
@@ -73,6 +78,10 @@ pub fn Searcher.find_previous(self, text: GapBuffer, before: Int = Int.max_value
   claim if result is some(at) { at < before and appears_at(bytes, @pattern, at) }
   claim every at in (result else -1) + 1..before { not appears_at(bytes, @pattern, at) }
 
+  // One counter has all of its reads, and that stays within the limit.
+  claim Tally.new.calls.size <= 1
+  claim every Search.next_batch(search) returned _ { search.examined() <= 5 * text.size() }
+
   proof cursor.first_before(bytes, @pattern, before)
   @search_before(text, before).first()
 }
@@ -84,6 +93,7 @@ pub fn Searcher.matches(self, text: GapBuffer, from: Int = 0) -> Matches {
   claim terminates
   claim result.remaining() == matches_from(text.contents(), @pattern, from)
   claim result.text_size() == text.size()
+  claim Tally.new.calls.size <= 1
 
   matches.of(@search_from(text, from))
 }
@@ -95,6 +105,7 @@ pub fn Searcher.matches_backward(self, text: GapBuffer, before: Int = Int.max_va
   claim terminates
   claim result.remaining() == matches_before(text.contents(), @pattern, before)
   claim result.text_size() == text.size()
+  claim Tally.new.calls.size <= 1
 
   matches.of(@search_before(text, before))
 }

@@ -1,8 +1,11 @@
-// Rules about a whole pass, which takes many calls. Nothing calls these functions. They use the
-// package as a program would, so that their claims can be proved of it.
+// Rules about many calls, such as a whole pass. Nothing calls these functions. They use the package
+// as a program would, so that their claims can be proved of it.
 
 import ./gapsearch { GapBuffer, Searcher }
 import ./search/proofs/cursor
+import ./search/reader { Reader }
+import ./search/span { Span }
+import ./search/two_way { Search }
 
 // A loop over `matches` meets every match from the cursor on, once each, in order, and nothing
 // else.
@@ -50,4 +53,19 @@ pub fn examined_after(
 
   for _ in 0..steps { _ = found.next() }
   found.examined()
+}
+
+// No kind of search goes around the count. Each only gets the buffer's bytes as spans, and only
+// reads those in the one method whose reads are proved to stay within the limit.
+pub fn search_every_way(searcher: Searcher, text: GapBuffer, cursor: Int) {
+  claim never uses GapBuffer.get
+  claim never uses GapBuffer.list
+  claim never uses GapBuffer.before_gap except [Reader.new]
+  claim never uses GapBuffer.after_gap except [Reader.new]
+  claim never uses Span.read except [Search.next_batch]
+
+  _ = searcher.find_next(text, cursor)
+  _ = searcher.find_previous(text, cursor)
+  _ = searcher.matches(text, cursor).count()
+  _ = searcher.matches_backward(text, cursor).count()
 }
