@@ -25,7 +25,7 @@ A match is named by the position of its first byte. Matches may overlap, and an 
 
 | Call | What it does |
 |-|-|
-| `Searcher(pattern)` | Prepares a pattern for both directions, in about 4 KB whatever its length. It can be kept across edits, and used on any buffer. |
+| `Searcher(pattern)` | Prepares a pattern for both directions, in about 4 KB besides the pattern itself, whatever its length. It can be kept across edits, and used on any buffer. |
 | `find_next(buffer, from)` | Returns the first match at or after `from`, or none. |
 | `find_previous(buffer, before)` | Returns the last match that starts before `before`, or none. |
 | `matches(buffer, from)` | Yields each match at or after `from`, in rising order, as you ask for them. |
@@ -88,13 +88,14 @@ The claims are in gapsearch.stet, buffer.stet and search/matches.stet, and those
 
 **Where the proofs stop**
 - The limit of 5 is on reads of the buffer. It leaves out prefetch hints, which load nothing that the search can see, and it isn't a limit on time. It covers one call or one pass, and not a loop of `find_next`.
-- A searcher's `examined()` is added up by the code that prepares it. That the sum leaves nothing out isn't proved.
+- A searcher's `examined()` is added up by the code that prepares it. That the sum leaves nothing out is only tested, on a few patterns.
 - Running out of memory, when an insert grows the buffer or `list()` copies it, isn't covered.
 - The proofs assume that Stet's compiler and standard library are right.
 
 **Only tested**
 - Preparing counts at most 12 comparisons and lookups for each byte of the pattern, which is tighter than the 15 that's proved.
-- The shortcuts pay off: long patterns skip most of a text, and a search for one match doesn't read far past it.
+- Reaching one match costs in proportion to its distance and the pattern's length, however large the buffer is.
+- Long patterns skip most of a text.
 - Sixteen hostile searches of 100 MB, in each direction, finish within two minutes in all. That includes preparing a pattern of a million bytes.
 
 The tests also compare searches with a plain one, on every short text of 0s and 1s and on generated awkward samples, and run each shortcut with its credit nearly spent.

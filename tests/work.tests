@@ -8,6 +8,9 @@ import ./samples { awkward_sample, fibonacci_word }
 const per_text_byte = 5
 const per_pattern_byte = 12
 
+// What a search may examine beyond those, while it looks ahead of a match.
+const read_ahead = 4096
+
 // Runs a whole pass in each direction, and returns the larger count.
 fn examined_by_pass(searcher: Searcher, buffer: GapBuffer) -> Int {
   var forward = searcher.matches(buffer), backward = searcher.matches_backward(buffer)
@@ -74,6 +77,35 @@ test "a search for one match doesn't read far past it" {
   var backward = searcher.matches_backward(buffer, 16_000)
   expect forward.next() == 16_002 and 6 <= forward.examined() <= 200
   expect backward.next() == 15_986 and 6 <= backward.examined() <= 200
+}
+
+test "reaching a match costs in proportion to its distance, and not to the buffer" (seed: u64) {
+  var rng = random.new(seed)
+  sample = awkward_sample(edit rng, 50_000)
+  buffer = with_gap(sample.text, sample.gap, sample.pattern)
+  searcher = Searcher(sample.pattern)
+  allowance = per_text_byte * sample.pattern.size + read_ahead
+  for _ in 0..10 {
+    cursor = rng.below(buffer.size() + 1)
+    var forward = searcher.matches(buffer, cursor)
+    next = forward.next() else buffer.size()
+    expect forward.examined() <= per_text_byte * (next - cursor) + allowance
+
+    var backward = searcher.matches_backward(buffer, cursor)
+    previous = backward.next() else 0
+    expect backward.examined() <= per_text_byte * (cursor - previous) + allowance
+  }
+}
+
+test "preparing counts each of its readings of the pattern" {
+  // In each direction, a run takes two scans for the cut, the table, the sieve's segment of up to
+  // 64 bytes, and one byte for the cycle. A long one is read once more, for its grams.
+  expect Searcher(List.filled(10, u8(0))).examined() == 2 * (2 * 9 + 10 + 10 + 1)
+  expect Searcher(List.filled(200, u8(0))).examined() == 2 * (2 * 199 + 200 + 64 + 1) + 200
+
+  // This has no cycle. Its left part is checked too, which is three bytes forwards and one
+  // backwards.
+  expect Searcher("aaab".bytes).examined() == 2 * (2 * 3 + 4 + 4) + 3 + 1
 }
 
 test "bytes that a long pattern lacks are mostly skipped" {
