@@ -104,3 +104,5 @@ The tests also compare searches with a plain one, on every short text of 0s and 
 - That an edit or a move stays inside the buffer.
 
 `stet add` still reports some unproved guards, and one loop that may not terminate. It only makes a brief check, which leaves out the claims. Those prove that the loop ends, and that no guard fails on a valid call. To prove them again in your own project, run `stet prove deps`.
+
+A file that says `must not panic` can't call the searcher, since a release rejects those same guards. Use `must only panic explicitly` there, and put `claim never panics` on your function that searches.
