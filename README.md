@@ -84,10 +84,10 @@ The claims are in gapsearch.stet, buffer.stet and search/matches.stet, and those
 **Enforced by the compiler**
 - Searching can't alter the buffer or move the gap, since it only has read access.
 - Preparing a pattern and searching never allocate memory.
-- A search can't go around its count. It only gets the buffer's bytes through a type that counts each read, and its one counter can't be copied.
+- A search only gets the buffer's bytes through a type that counts each read, and its one counter can't be copied.
 
 **Where the proofs stop**
-- The limit of 5 is on reads of the buffer. It leaves out prefetch hints, which load nothing that the search can see, and it isn't a limit on time. It covers one call or one pass, and not a loop of `find_next`.
+- The limit of 5 is on reads of the buffer. It leaves out prefetch hints, which load nothing that the search can see, and it isn't a limit on time. It covers one call or one pass, and not a loop of `find_next`. Bytes count when they're fetched, so testing the same ones again doesn't add to it.
 - A searcher's `examined()` is added up by the code that prepares it. That the sum leaves nothing out is only tested, on a few patterns.
 - Running out of memory, when an insert grows the buffer or `list()` copies it, isn't covered.
 - The proofs assume that Stet's compiler and standard library are right.

@@ -56,7 +56,8 @@ pub fn examined_after(
 }
 
 // No kind of search goes around the count. Each only gets the buffer's bytes as spans, and only
-// reads those in the one method whose reads are proved to stay within the limit.
+// reads those in the one method whose reads are proved to stay within the limit. A new method that
+// gives out a buffer's bytes needs a line here too.
 pub fn search_every_way(searcher: Searcher, text: GapBuffer, cursor: Int) {
   claim never uses GapBuffer.get
   claim never uses GapBuffer.list
