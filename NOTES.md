@@ -1,17 +1,18 @@
 # Notes
 
 ## Open questions about the spec
-- **How small is "a small multiple"?** SPEC.md gives no number. Here it's 5 for each byte of the buffer, and 12 for each byte of the pattern to prepare both directions. Comparing two bytes counts as one, and so does loading a byte once to test it against several values.
-- **Does the linear bound cover a loop of "find next" calls?** It's taken to cover each call, and each whole pass over all the matches. Separate calls share nothing, so each one reads its match afresh. Visiting every match of 4,096 zeros in 100 MB of zeros takes about 30 s that way, and 0.1 s with an iterator. To cover such a loop, a searcher would have to remember its last match, and know whether the buffer had changed since.
-- **Must a program that says `must not panic` be able to import this?** It's taken that it needn't. Allowing that means proving each guard where it stands, and an earlier trial of it made `stet add` take 90 s.
-- **May a search use several cores?** It's taken that it may not. In a trial, four cores scanned about twice as fast as one does now, but a parallel loop may allocate, and README.md promises that searching never does.
+- **Is a fixed batch of positions a "list of matches"?** The ticket says that replace all keeps none. It's taken to mean that its memory doesn't grow with the matches. A buffer can't be edited while it's being searched, so replace all finds a few hundred matches, replaces those, and goes on. It holds their positions in a small array on the stack.
 
 ## Rules that must always hold
-1. A search finds exactly what a byte-by-byte search would, in either direction, including matches that overlap or straddle the gap.
+1. A search finds exactly what a byte-by-byte search would, in either direction, including matches that overlap or straddle the gap. A search of a selection finds exactly what a byte-by-byte search of that selection would.
 2. Searching never changes my bytes or moves the gap.
-3. No contents can make a search crawl: the bytes examined stay within a small multiple of the buffer's and the pattern's lengths together.
-4. Searching needs only constant extra space, however large the buffer or the pattern.
+3. No contents can make a search crawl: one call or one pass examines at most 5 bytes for each selected byte, however large the buffer is, and preparing takes at most 12 for each byte of the pattern. A byte that's loaded once counts once. The limit doesn't cover a loop of calls.
+4. Searching uses one core, never allocates, and needs only constant extra space, however large the buffer or the pattern.
 5. An edit changes just the bytes that I asked it to, and moving the gap changes none.
+6. Replace all leaves exactly what replacing the separate matches from left to right would, wherever the gap is, and every byte outside them survives in order.
+7. No contents can make replace all crawl. Apart from one move of the gap, and growing the buffer as inserts do, its time is in proportion to the selection and the bytes written. It keeps no list of matches and no second copy of the contents.
 
 ## Other rules
 - An insert that doesn't fit in the gap grows the buffer by the inserted bytes plus some spare room. That's twice the last growth, kept between a 1,024th and an eighth of the buffer's size, or 64 bytes if that's more. A delete never gives memory back.
+- Replace all panics at a bad selection even if the pattern is empty, and so would replace nothing.
+- A match counts as replaced even if the replacement has the same bytes.
