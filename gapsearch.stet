@@ -3,20 +3,25 @@
 //
 // A match is named by the position of its first byte. Matches may overlap. An empty pattern matches
 // at every position, from 0 to the buffer's size.
+//
+// Each search may be given a selection, and then only the matches that are wholly inside it count.
+// Positions still count from the buffer's start. Any part that's outside the buffer is ignored.
 
 pub module
 
 import ./buffer
 import ./search/grams { Grams }
 import ./search/matches
-import ./search/model { matches_before, matches_from }
+import ./search/model { is_selected_match, matches_before, matches_from, selected, selected_size }
 import ./search/plan { Plan }
 import ./search/proofs/cursor
+import ./search/selection as selections { Scope }
 import ./search/span { Tally }
 import ./search/two_way { Search, are_prepared }
 
 pub type GapBuffer = buffer.GapBuffer
 pub type Matches = matches.Matches
+pub type Selection = selections.Selection
 
 // A pattern that's ready to search for. It isn't tied to a buffer, so it can be kept across edits.
 pub type Searcher { pub readonly pattern: List<u8>, forward: Plan, backward: Plan, grams: Grams? }
@@ -46,87 +51,134 @@ pub fn Searcher.examined(self) -> Int {
 //
 // To visit many matches, use `matches`. Each call of this reads its match afresh, so a loop of them
 // is slow where long matches overlap.
-pub fn Searcher.find_next(self, text: GapBuffer, from: Int = 0) -> Int? {
+pub fn Searcher.find_next(
+  self,
+  text: GapBuffer,
+  from: Int = 0,
+  selection: Selection? = none,
+) -> Int? {
   claim never allocates
   claim never panics
   claim terminates
   spec bytes = text.contents()
-  claim result == matches_from(bytes, @pattern, from).first()
+  claim result == selected(matches_from(bytes, @pattern, from), @pattern.size, selection).first()
 
   // It never points at other bytes, and never passes over a match.
-  claim if result is some(at) { at >= from and appears_at(bytes, @pattern, at) }
-  claim every at in from..(result else bytes.size + 1) { not appears_at(bytes, @pattern, at) }
+  claim if result is some(at) {
+    at >= from and is_selected_match(bytes, @pattern, selection, at)
+  }
+
+  claim every at in from..(result else bytes.size + 1) {
+    not is_selected_match(bytes, @pattern, selection, at)
+  }
 
   // One counter has all of its reads, and that stays within the limit.
   claim Tally.new.calls.size <= 1
-  claim every Search.next_batch(search) returned _ { search.examined() <= 5 * text.size() }
+  claim every Search.next_batch(search) returned _ {
+    search.examined() <= 5 * selected_size(bytes, selection)
+  }
 
   proof cursor.first_from(bytes, @pattern, from)
-  @search_from(text, from).first()
+  @search_from(text, from, selection).first()
 }
 
 // Returns the last match that starts before `before`, which may be any number. The match itself may
 // reach past it. To visit many matches, use `matches_backward`.
-pub fn Searcher.find_previous(self, text: GapBuffer, before: Int = Int.max_value()) -> Int? {
+pub fn Searcher.find_previous(
+  self,
+  text: GapBuffer,
+  before: Int = Int.max_value(),
+  selection: Selection? = none,
+) -> Int? {
   claim never allocates
   claim never panics
   claim terminates
   spec bytes = text.contents()
-  claim result == matches_before(bytes, @pattern, before).first()
+  claim result
+    == selected(matches_before(bytes, @pattern, before), @pattern.size, selection).first()
 
   // It never points at other bytes, and never passes over a match.
-  claim if result is some(at) { at < before and appears_at(bytes, @pattern, at) }
-  claim every at in (result else -1) + 1..before { not appears_at(bytes, @pattern, at) }
+  claim if result is some(at) {
+    at < before and is_selected_match(bytes, @pattern, selection, at)
+  }
+
+  claim every at in (result else -1) + 1..before {
+    not is_selected_match(bytes, @pattern, selection, at)
+  }
 
   // One counter has all of its reads, and that stays within the limit.
   claim Tally.new.calls.size <= 1
-  claim every Search.next_batch(search) returned _ { search.examined() <= 5 * text.size() }
+  claim every Search.next_batch(search) returned _ {
+    search.examined() <= 5 * selected_size(bytes, selection)
+  }
 
   proof cursor.first_before(bytes, @pattern, before)
-  @search_before(text, before).first()
+  @search_before(text, before, selection).first()
 }
 
 // Yields each match at or after `from`, in rising order.
-pub fn Searcher.matches(self, text: GapBuffer, from: Int = 0) -> Matches {
+pub fn Searcher.matches(
+  self,
+  text: GapBuffer,
+  from: Int = 0,
+  selection: Selection? = none,
+) -> Matches {
   claim never allocates
   claim never panics
   claim terminates
-  claim result.remaining() == matches_from(text.contents(), @pattern, from)
-  claim result.text_size() == text.size()
+  spec bytes = text.contents()
+  claim result.remaining()
+    == selected(matches_from(bytes, @pattern, from), @pattern.size, selection)
+  claim result.text_size() == selected_size(bytes, selection)
   claim Tally.new.calls.size <= 1
 
-  matches.of(@search_from(text, from))
+  matches.of(@search_from(text, from, selection))
 }
 
 // Yields each match that starts before `before`, in falling order.
-pub fn Searcher.matches_backward(self, text: GapBuffer, before: Int = Int.max_value()) -> Matches {
+pub fn Searcher.matches_backward(
+  self,
+  text: GapBuffer,
+  before: Int = Int.max_value(),
+  selection: Selection? = none,
+) -> Matches {
   claim never allocates
   claim never panics
   claim terminates
-  claim result.remaining() == matches_before(text.contents(), @pattern, before)
-  claim result.text_size() == text.size()
+  spec bytes = text.contents()
+  claim result.remaining()
+    == selected(matches_before(bytes, @pattern, before), @pattern.size, selection)
+  claim result.text_size() == selected_size(bytes, selection)
   claim Tally.new.calls.size <= 1
 
-  matches.of(@search_before(text, before))
+  matches.of(@search_before(text, before, selection))
 }
 
-inline fn Searcher.search_from(self, text: GapBuffer, from: Int) -> Search {
-  claim result.is_valid() and result.remaining() == matches_from(text.contents(), @pattern, from)
+inline fn Searcher.search_from(self, text: GapBuffer, from: Int, selection: Selection?) -> Search {
+  spec bytes = text.contents()
+  claim result.is_valid() and result.text_size() == selected_size(bytes, selection)
+  claim result.remaining()
+    == selected(matches_from(bytes, @pattern, from), @pattern.size, selection)
 
-  proof cursor.forward_from(text.contents(), @pattern, from)
-  Search(text, @pattern, @forward, @grams, from.clamp(0, @place_count(text)))
+  proof cursor.forward_from(bytes, @pattern, from)
+
+  scope = Scope(selection, text.size())
+  Search(text, scope, @pattern, @forward, @grams, scope.passed_forward(from, @pattern.size))
 }
 
-inline fn Searcher.search_before(self, text: GapBuffer, before: Int) -> Search {
-  claim result.is_valid()
-    and result.remaining() == matches_before(text.contents(), @pattern, before)
+inline fn Searcher.search_before(
+  self,
+  text: GapBuffer,
+  before: Int,
+  selection: Selection?,
+) -> Search {
+  spec bytes = text.contents()
+  claim result.is_valid() and result.text_size() == selected_size(bytes, selection)
+  claim result.remaining()
+    == selected(matches_before(bytes, @pattern, before), @pattern.size, selection)
 
-  proof cursor.backward_from(text.contents(), @pattern, before)
+  proof cursor.backward_from(bytes, @pattern, before)
 
-  // The search passes over the places that are too late for a match to start.
-  place_count = @place_count(text)
-  Search(text, @pattern, @backward, @grams, place_count - before.clamp(0, place_count))
+  scope = Scope(selection, text.size())
+  Search(text, scope, @pattern, @backward, @grams, scope.passed_backward(before, @pattern.size))
 }
-
-// The number of positions where the pattern fits in the text.
-fn Searcher.place_count(self, text: GapBuffer) -> Int { max(text.size() - @pattern.size + 1, 0) }

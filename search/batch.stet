@@ -48,6 +48,15 @@ pub fn Batch.mirrored(self, end: Int) -> Batch {
   Batch { ..self, origin: end - @origin, step: -@step }
 }
 
+pub spec fn shift(positions: [Int], distance: Int) -> [Int] { positions.map(at => at + distance) }
+
+// Turns each match `at` into `at + distance`.
+pub fn Batch.shifted(self, distance: Size) -> Batch {
+  claim result.list() == shift(@list(), distance)
+
+  Batch { ..self, origin: @origin + distance }
+}
+
 pub fn Batch.first(self) -> Int? {
   claim result == @list().first()
 

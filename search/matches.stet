@@ -20,7 +20,7 @@ pub spec fn Matches.remaining(self) -> [Int] {
   run_list(@origin, @step, @count) + bit_list(@origin, @step, @bits) + @search.remaining()
 }
 
-// The size of the buffer that it searches.
+// The size of the selection that it searches, or else of the buffer.
 pub spec fn Matches.text_size(self) -> Int { @search.text_size() }
 
 pub fn of(take search: Search) -> Matches {

@@ -1,5 +1,7 @@
 // The words that the claims about searching are written in. None of this is ever run.
 
+import ./selection { Selection }
+
 // The pattern lies within the text at this window, and its bytes in start..end agree with it.
 pub spec fn agrees(text: [u8], window: Int, pattern: [u8], start: Int, end: Int) -> Bool {
   0 <= window
@@ -44,6 +46,26 @@ pub spec fn matches_before(text: [u8], pattern: [u8], before: Int) -> [Int] {
   if before <= 0 { return [] }
   earlier = matches_before(text, pattern, before - 1)
   if appears_at(text, pattern, before - 1) { [before - 1] + earlier } else { earlier }
+}
+
+// A match of this size lies wholly inside the selection, if there is one.
+pub spec fn is_inside(selection: Selection?, at: Int, size: Int) -> Bool {
+  if selection is some(given) { given.start <= at and at + size <= given.end } else { true }
+}
+
+// The matches that count, in the same order.
+pub spec fn selected(matches: [Int], size: Int, selection: Selection?) -> [Int] {
+  if selection is none { matches } else { matches.filter(at => is_inside(selection, at, size)) }
+}
+
+pub spec fn is_selected_match(text: [u8], pattern: [u8], selection: Selection?, at: Int) -> Bool {
+  appears_at(text, pattern, at) and is_inside(selection, at, pattern.size)
+}
+
+// How many of the text's bytes are selected.
+pub spec fn selected_size(text: [u8], selection: Selection?) -> Int {
+  given = selection else return text.size
+  max(min(given.end, text.size) - max(given.start, 0), 0)
 }
 
 pub spec fn has_no_match(text: [u8], pattern: [u8], start: Int, end: Int) -> Bool {

@@ -1,4 +1,5 @@
-// Reads a gap buffer in place, as one text, and keeps the tally of the bytes that were read.
+// Reads part of a gap buffer in place, as one text, and keeps the tally of the bytes that were
+// read.
 //
 // The methods are told the direction, and are inlined, so that each direction gets its own code.
 // It has to be the direction that the reader was made for.
@@ -25,10 +26,15 @@ pub spec fn Reader.view(self, direction: Direction) -> [u8] {
   @near.view(direction) + @far.view(direction)
 }
 
-pub fn Reader.new(buffer: GapBuffer, direction: Direction) -> Reader {
-  claim result.view(direction) == direction.view(buffer.contents()) and result.examined() == 0
+// The text is the buffer's bytes in start..end, and the reader can't reach any others.
+pub fn Reader.new(buffer: GapBuffer, start: Size, end: Size, direction: Direction) -> Reader {
+  require start <= end <= buffer.size()
+  claim result.view(direction) == direction.view(buffer.contents()[start..end])
+  claim result.examined() == 0
 
-  (before, after) = (Span(buffer.before_gap()), Span(buffer.after_gap()))
+  gap = buffer.gap_position()
+  before = Span(buffer.before_gap()[min(start, gap)..min(end, gap)])
+  after = Span(buffer.after_gap()[max(start - gap, 0)..max(end - gap, 0)])
   match direction {
     :forward => Reader { near: before, far: after, tally: Tally() }
     :backward => Reader { near: after, far: before, tally: Tally() }

@@ -17,7 +17,8 @@ test "a difference is found at any offset, on either side of the gap" {
         pattern[if direction is :forward { flaw } else { size - 1 - flaw }] ^= 0x80
       }
 
-      var plain = Reader(buffer, direction), bulk = Reader(buffer, direction)
+      var plain = Reader(buffer, 0, text.size, direction)
+      var bulk = Reader(buffer, 0, text.size, direction)
       expect plain.first_difference(direction, 3, pattern, 2, size) == flaw
       expect bulk.first_difference_in_bulk(direction, 3, pattern, 2, size) == flaw
 
@@ -31,7 +32,7 @@ test "sifting counts both probes of each window, and stops at the gap" {
   direction = each(Direction.all)
   buffer = split_at(List.filled(400, u8(0)), 200)
   sieve = Sieve([1, 0, 0], direction, 1)
-  var reader = Reader(buffer, direction), sifted = Sifted {}
+  var reader = Reader(buffer, 0, 400, direction), sifted = Sifted {}
   limits = Limits { windows: 200, reach: 0, credit: 1000 }
   expect reader.sift(direction, 0, sieve, limits, edit sifted)
   expect (sifted.end, sifted.blocks) == (192, 0)

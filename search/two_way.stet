@@ -2,13 +2,14 @@
 // by the offset of its first byte.
 
 import ../buffer { GapBuffer }
-import ./batch { Batch, mirror }
+import ./batch { Batch, mirror, shift }
 import ./direction { Direction, block_size }
 import ./grams { Grams, min_pattern_size, sample_size }
 import ./model { agrees, begins_at, has_no_match, matches_from, pass_over }
 import ./plan { Plan, max_skip }
 import ./proofs/moves
 import ./reader { Reader, is_first_difference, max_waste }
+import ./selection { Scope }
 import ./sieve { Limits }
 import ./sifted { Sifted, max_windows }
 import ./span { Tally }
@@ -32,6 +33,9 @@ pub type Search {
   plan: read Plan,
   grams: read Grams?,
   text: Reader,
+
+  // The text is the selected part of the buffer, which begins at this position.
+  start: Size,
 
   first_window: Size,
 
@@ -73,9 +77,9 @@ spec fn Search.windows_left(self) -> [Int] { matches_from(@seen_text(), @seen_pa
 // The same, as positions in the buffer.
 pub spec fn Search.remaining(self) -> [Int] {
   if @plan.direction is :forward {
-    @windows_left()
+    shift(@windows_left(), @start)
   } else {
-    mirror(@windows_left(), @seen_text().size - @pattern.size)
+    mirror(@windows_left(), @start + @seen_text().size - @pattern.size)
   }
 }
 
@@ -147,24 +151,31 @@ spec fn Search.has_reported(self, before: Search, batch: Batch) -> Bool {
 
 pub inline fn Search.new(
   buffer: GapBuffer,
+  scope: Scope,
   pattern: [u8],
   plan: Plan,
   grams: read Grams?,
   window: Int,
 ) -> Search {
-  spec text = plan.direction.view(buffer.contents())
+  spec text = plan.direction.view(buffer.contents()[scope.start..scope.end])
   spec windows = matches_from(text, plan.direction.view(pattern), window)
   proved require are_prepared(pattern, plan, grams),
-    0 <= window <= max(buffer.size() - pattern.size + 1, 0)
-  claim result.is_valid() and result.text_size() == buffer.size()
+    scope.end <= buffer.size(),
+    0 <= window <= scope.place_count(pattern.size)
+  claim result.is_valid() and result.text_size() == scope.size()
   claim result.remaining()
-    == if plan.direction is :forward { windows } else { mirror(windows, text.size - pattern.size) }
+    == if plan.direction is :forward {
+      shift(windows, scope.start)
+    } else {
+      mirror(windows, scope.end - pattern.size)
+    }
 
   Search {
     pattern,
     plan,
     grams,
-    text: Reader(buffer, plan.direction),
+    text: Reader(buffer, scope.start, scope.end, plan.direction),
+    start: scope.start,
     first_window: window,
     window,
   }
@@ -182,7 +193,11 @@ pub fn Search.next_batch(edit self) -> Batch {
 
   if @window > @last_window() { return Batch {} }
   batch = if @has_sifted_matches() { @pass_block() } else { @search_on() }
-  if @plan.direction is :forward { batch } else { batch.mirrored(@last_window()) }
+  if @plan.direction is :forward {
+    batch.shifted(@start)
+  } else {
+    batch.mirrored(@start + @last_window())
+  }
 }
 
 pub inline fn Search.first(take self) -> Int? {

@@ -20,7 +20,7 @@ fn check_each_credit(
   buffer = GapBuffer(text)
   plan = Plan(pattern, direction)
   grams = grams.of(pattern)
-  var search = Search(buffer, pattern, plan, grams, 0)
+  var search = Search(buffer, Scope(none, text.size), pattern, plan, grams, 0)
   search.window = start_window
   while search.credit() >= -1 {
     if search.credit() < 1400 {

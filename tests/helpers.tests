@@ -1,4 +1,4 @@
-import gapsearch { GapBuffer }
+import gapsearch { GapBuffer, Selection }
 
 // The byte-by-byte search that the real one has to agree with.
 pub fn plain_matches(text: [u8], pattern: [u8]) -> List<Int> {
@@ -8,6 +8,12 @@ pub fn plain_matches(text: [u8], pattern: [u8]) -> List<Int> {
   }
 
   found
+}
+
+// Those that are wholly inside a selection.
+pub fn plain_selected(text: [u8], pattern: [u8], selection: Selection) -> List<Int> {
+  plain_matches(text, pattern)
+    .filter(at => selection.start <= at and at + pattern.size <= selection.end)
 }
 
 // The gap holds the leftover bytes, as it does after a delete, so a search that strayed into it
