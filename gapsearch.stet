@@ -21,6 +21,7 @@ import ./search/two_way { Search, are_prepared }
 
 pub type GapBuffer = buffer.GapBuffer
 pub type Matches = matches.Matches
+pub type SeparateMatches = matches.SeparateMatches
 pub type Selection = selections.Selection
 
 // A pattern that's ready to search for. It isn't tied to a buffer, so it can be kept across edits.
@@ -116,7 +117,8 @@ pub fn Searcher.find_previous(
   @search_before(text, before, selection).first()
 }
 
-// Yields each match at or after `from`, in rising order.
+// Yields each match at or after `from`, in rising order. For matches that don't overlap, call
+// `separate` on either pass.
 pub fn Searcher.matches(
   self,
   text: GapBuffer,
@@ -130,6 +132,7 @@ pub fn Searcher.matches(
   claim result.remaining()
     == selected(matches_from(bytes, @pattern, from), @pattern.size, selection)
   claim result.text_size() == selected_size(bytes, selection)
+  claim result.pattern_size() == @pattern.size
   claim Tally.new.calls.size <= 1
 
   matches.of(@search_from(text, from, selection))
@@ -149,6 +152,7 @@ pub fn Searcher.matches_backward(
   claim result.remaining()
     == selected(matches_before(bytes, @pattern, before), @pattern.size, selection)
   claim result.text_size() == selected_size(bytes, selection)
+  claim result.pattern_size() == @pattern.size
   claim Tally.new.calls.size <= 1
 
   matches.of(@search_before(text, before, selection))

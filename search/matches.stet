@@ -1,5 +1,6 @@
 import masks
 import ./batch { RunLength, Step, bit_list, run_list }
+import ./model { separated }
 import ./two_way { Search }
 
 // A search in progress, which yields the position of each match's first byte. It borrows the buffer
@@ -22,6 +23,8 @@ pub spec fn Matches.remaining(self) -> [Int] {
 
 // The size of the selection that it searches, or else of the buffer.
 pub spec fn Matches.text_size(self) -> Int { @search.text_size() }
+
+pub spec fn Matches.pattern_size(self) -> Int { @search.pattern.size }
 
 pub fn of(take search: Search) -> Matches {
   proved require search.is_valid()
@@ -73,4 +76,54 @@ pub fn Matches.examined(self) -> Int {
 inline fn Matches.next_in_run(edit self) -> Int {
   @count -= 1
   @origin - @step * @count
+}
+
+// A pass that leaves out each match which overlaps the last one that it yielded. It's a type of its
+// own so that an ordinary pass doesn't pay for that test.
+pub type SeparateMatches { all: Matches, last: Int? = none }
+
+// Turns the rest of this pass into one whose matches don't overlap. It examines the same bytes.
+pub fn Matches.separate(take self) -> SeparateMatches {
+  claim never allocates
+  claim never panics
+  claim result.remaining() == separated(@remaining(), @pattern_size(), none)
+  claim result.text_size() == @text_size()
+
+  SeparateMatches { all: self }
+}
+
+pub spec fn SeparateMatches.remaining(self) -> [Int] {
+  separated(@all.remaining(), @all.pattern_size(), @last)
+}
+
+pub spec fn SeparateMatches.text_size(self) -> Int { @all.text_size() }
+
+pub SeparateMatches is Iterator {
+  inline fn next(edit self) -> Int? {
+    claim never allocates
+    claim never panics
+    claim terminates
+    claim @text_size() == (old self).text_size()
+    claim if result is some(at) {
+      (old self).remaining() == [at] + @remaining()
+    } else {
+      (old self).remaining() == [] and @remaining() == []
+    }
+
+    size = @all.search.pattern.size
+    while @all.next() is some(at) {
+      if @last is some(last) and (at - last).abs() < size { continue }
+      @last = at
+      return at
+    }
+
+    none
+  }
+}
+
+pub fn SeparateMatches.examined(self) -> Int {
+  claim never panics
+  claim 0 <= result <= 5 * @text_size()
+
+  @all.examined()
 }

@@ -68,6 +68,23 @@ pub spec fn selected_size(text: [u8], selection: Selection?) -> Int {
   max(min(given.end, text.size) - max(given.start, 0), 0)
 }
 
+// A match shares no byte with the last one, if there was one.
+pub spec fn is_apart(at: Int, last: Int?, size: Int) -> Bool {
+  if last is some(other) { at + size <= other or other + size <= at } else { true }
+}
+
+// The first match, and then each time the nearest that shares no byte with the last one taken.
+pub spec fn separated(matches: [Int], size: Int, last: Int?) -> [Int] {
+  decreases matches.size
+
+  first = matches.first() else return []
+  if is_apart(first, last, size) {
+    [first] + separated(matches[1..], size, first)
+  } else {
+    separated(matches[1..], size, last)
+  }
+}
+
 pub spec fn has_no_match(text: [u8], pattern: [u8], start: Int, end: Int) -> Bool {
   every window in start..end { not appears_at(text, pattern, window) }
 }

@@ -29,7 +29,7 @@ const leap_price = 1 + sample_size + 1
 const leap_pause = 8192
 
 pub type Search {
-  pattern: [u8],
+  pub readonly pattern: [u8],
   plan: read Plan,
   grams: read Grams?,
   text: Reader,

@@ -16,6 +16,17 @@ pub fn plain_selected(text: [u8], pattern: [u8], selection: Selection) -> List<I
     .filter(at => selection.start <= at and at + pattern.size <= selection.end)
 }
 
+// The first match, and then each time the nearest one that shares no byte with the last one kept.
+pub fn plain_separate(matches: [Int], size: Int) -> List<Int> {
+  var kept = List<Int>()
+  for at in matches {
+    if kept.last() is some(last) and max(at, last) < min(at, last) + size { continue }
+    kept.push(at)
+  }
+
+  kept
+}
+
 // The gap holds the leftover bytes, as it does after a delete, so a search that strayed into it
 // would find matches there.
 pub fn with_gap(text: [u8], gap: Int, leftover: [u8]) -> GapBuffer {

@@ -1,0 +1,65 @@
+import gapsearch { GapBuffer, Matches, Searcher, Selection }
+import random
+import ./helpers { binary_strings, plain_matches, plain_selected, plain_separate, with_gap }
+import ./samples { awkward_sample }
+
+test "separate matches depend on the direction, the selection and the cursor" {
+  buffer = with_gap("aaaaaaa", each(0..=7), "aa")
+  searcher = Searcher("aa".bytes)
+  expect searcher.matches(buffer).separate().list() == [0, 2, 4]
+  expect searcher.matches_backward(buffer).separate().list() == [5, 3, 1]
+  expect searcher.matches(buffer, selection: Selection(1, 6)).separate().list() == [1, 3]
+  expect searcher.matches_backward(buffer, 3).separate().list() == [2, 0]
+}
+
+test "an empty pattern still matches once at each position" {
+  buffer = with_gap("ababa-aba", each(0..=9), "aba")
+  searcher = Searcher([])
+  selection = Selection(2, 4)
+  expect searcher.matches(buffer, 0, selection).separate().list() == [2, 3, 4]
+  expect searcher.matches_backward(buffer, 9, selection).separate().list() == [4, 3, 2]
+}
+
+// Compares a pass's separate matches with the plain ones, and checks its count of reads.
+fn check_separate(take pass: Matches, all: [Int], pattern_size: Int, selected_size: Int) {
+  var separate = pass.separate(), found = List<Int>()
+  while separate.next() is some(at) { found.push(at) }
+  expect found == plain_separate(all, pattern_size) and separate.next() is none
+  expect found.size * pattern_size <= separate.examined() <= 5 * selected_size
+}
+
+test "the separate matches of every short text and pattern agree with a plain search" {
+  for pattern in binary_strings(4) {
+    searcher = Searcher(pattern)
+    for text in binary_strings(9) {
+      buffer = with_gap(text, text.size / 2, pattern)
+      all = plain_matches(text, pattern)
+      check_separate(searcher.matches(buffer), all, pattern.size, text.size)
+      check_separate(searcher.matches_backward(buffer), all.reversed(), pattern.size, text.size)
+    }
+  }
+}
+
+test "the separate matches of awkward samples agree with a plain search" (seed: u64) {
+  var rng = random.new(seed)
+  for _ in 0..10 {
+    sample = awkward_sample(edit rng, 5000)
+    buffer = with_gap(sample.text, sample.gap, sample.pattern)
+    searcher = Searcher(sample.pattern)
+    selection =
+      Selection(rng.below(sample.gap + 1), sample.gap + rng.below(buffer.size() - sample.gap + 1))
+    size = selection.end - selection.start
+    cursor = rng.below(buffer.size() + 1)
+    all = plain_selected(sample.text, sample.pattern, selection)
+
+    later = all.filter(at => at >= cursor)
+    check_separate(searcher.matches(buffer, cursor, selection), later, sample.pattern.size, size)
+    earlier = all.filter(at => at < cursor).reversed()
+    check_separate(
+      searcher.matches_backward(buffer, cursor, selection),
+      earlier,
+      sample.pattern.size,
+      size,
+    )
+  }
+}
