@@ -1,3 +1,5 @@
+import ./gapsearch { Searcher }
+
 test "edits on both sides of the gap" {
   var buffer = GapBuffer("hello world".bytes)
   buffer.insert(5, ", big")
@@ -80,4 +82,11 @@ test "it behaves like a plain list" (start: List<u8>, steps: List<Step>) {
   }
 
   for at in -1..=model.size { expect buffer.get(at) == model.get(at) }
+}
+
+test "replace all only grows the storage for a longer replacement" {
+  var buffer = GapBuffer("ab".repeat(2000).bytes)
+  (pattern, replacement) = each(("z", "longer"), ("", "longer"), ("ab", "XY"), ("ab", "Z"))
+  _ = Searcher(pattern.bytes).replace_all(edit buffer, replacement)
+  expect buffer.storage.size == 4000
 }

@@ -9,6 +9,8 @@
 
 pub module
 
+part replace
+
 import ./buffer
 import ./search/grams { Grams }
 import ./search/matches
