@@ -1,0 +1,125 @@
+// Times selections, separate matches and replace all in buffers of a hundred megabytes. It exits
+// with 1 if an answer is wrong, or if a job examines too much or takes too long.
+
+import gapsearch { GapBuffer, Searcher, Selection }
+import random
+import ./contents { cycle, fibonacci_word, random_bits, zeros }
+
+const size = 100_000_000
+const time_limit = 10s
+
+fn main() -> u8 {
+  var rng = random.new(1)
+  passed = [
+    search_small_selections(),
+    replace_in_small_selections(),
+    count_blank_sectors(),
+    replace_zeros(4096, 1, 24_414, 256),
+    replace_zeros(3, 4, 33_333_333, 1),
+    replace_zeros(1, 0, size, 0),
+    replace_zeros(1, 1, size, 0),
+    replace_zeros(1_000_000, 1_000_001, 100, 0),
+    replace_hostile("a one amid zeros", zeros(size), zeros(2000) + [1] + zeros(2000)),
+    replace_hostile("runs just too short", cycle(zeros(999) + [1], size), zeros(1000)),
+    replace_hostile("aba in abab", cycle("ab", size), "aba".bytes),
+    replace_hostile("a Fibonacci word", fibonacci_word(size), fibonacci_word(20)),
+    replace_hostile("3 random bits", random_bits(edit rng, size), [0, 1, 1]),
+    replace_hostile("a random byte", rng.bytes(size), [0x55]),
+  ]
+
+  if passed.has(false) { 1 } else { 0 }
+}
+
+// It's repeated so often that it would take minutes if its time depended on the buffer's size.
+fn search_small_selections() -> Bool {
+  buffer = split(zeros(size), 50_002_000)
+  searcher = Searcher([0, 1])
+  selection = Selection(50_000_000, 50_004_096)
+  timed("search 4,096 bytes 100,000 times", () => {
+    for _ in 0..50_000 {
+      var forward = searcher.matches(buffer, selection: selection)
+      var backward = searcher.matches_backward(buffer, selection: selection)
+      if forward.next() is not none or backward.next() is not none { return false }
+      if max(forward.examined(), backward.examined()) > 20_480 { return false }
+    }
+
+    true
+  })
+}
+
+// So is this. Only its first call has far to move the gap.
+fn replace_in_small_selections() -> Bool {
+  var buffer = split(zeros(size), 0)
+  searcher = Searcher([0, 0])
+  timed("replace in 100 bytes 100,000 times", () => {
+    var start = size / 2
+    for _ in 0..100_000 {
+      replaced = searcher.replace_all(edit buffer, [1, 1, 1], Selection(start, start + 100))
+      if replaced.count != 50 or replaced.end != start + 150 { return false }
+      start = replaced.end
+    }
+
+    buffer.size() == size + 5_000_000
+  })
+}
+
+fn count_blank_sectors() -> Bool {
+  buffer = split(zeros(size), size / 2)
+  searcher = Searcher(zeros(512))
+  timed("separate runs of 512 zeros, both ways", () => {
+    searcher.matches(buffer).separate().count() == size / 512
+      and searcher.matches_backward(buffer).separate().count() == size / 512
+  })
+}
+
+// Replaces runs of zeros with runs of ones, which has to leave just ones and then a few zeros.
+fn replace_zeros(run: Size, ones: Size, count: Int, left_over: Size) -> Bool {
+  var buffer = split(zeros(size), size / 2)
+  searcher = Searcher(zeros(run))
+  is_counted = timed(
+    "replace {run.with_noun("zero", "zeros")} with {ones.with_noun("one", "ones")}",
+    () => {
+      replaced = searcher.replace_all(edit buffer, List.filled(ones, u8(1)))
+      replaced.count == count and replaced.examined <= 6 * size
+    },
+  )
+
+  is_counted and has_contents(buffer, List.filled(count * ones, u8(1)) + zeros(left_over))
+}
+
+// The standard library's `replace` says what this has to leave.
+fn replace_hostile(name: Str, take text: List<u8>, take pattern: List<u8>) -> Bool {
+  replacement = pattern + [2]
+  expected = text.replace(pattern, replacement)
+  var buffer = split(text, size / 2)
+  searcher = Searcher(pattern)
+  is_counted = timed("lengthen {name}", () => {
+    replaced = searcher.replace_all(edit buffer, replacement)
+    replaced.count == expected.size - size and replaced.examined <= 6 * size
+  })
+
+  is_counted and has_contents(buffer, expected)
+}
+
+fn split(take text: List<u8>, gap: Int) -> GapBuffer {
+  var buffer = GapBuffer(text)
+  buffer.insert(gap, [0])
+  buffer.delete(gap, 1)
+  buffer
+}
+
+fn has_contents(buffer: GapBuffer, expected: [u8]) -> Bool {
+  is_right = buffer.list() == expected
+  if not is_right { Console.print("That left the WRONG contents.") }
+  is_right
+}
+
+// The job returns whether its answers were right.
+fn timed(name: Str, job: fn() -> Bool) -> Bool {
+  start = Clock.monotonic()
+  is_right = job()
+  time = Clock.monotonic() - start
+  verdict = if not is_right { "  WRONG" } else if time >= time_limit { "  SLOW" } else { "" }
+  Console.print("{name.pad_end(46)}{"{time.ms()} ms".pad_start(9)}{verdict}")
+  verdict.is_empty()
+}
