@@ -81,7 +81,7 @@ pub fn Searcher.find_next(
     search.examined() <= 5 * selected_size(bytes, selection)
   }
 
-  proof cursor.first_from(bytes, @pattern, from)
+  proof cursor.first_from(bytes, @pattern, from, selection)
   @search_from(text, from, selection).first()
 }
 
@@ -115,7 +115,7 @@ pub fn Searcher.find_previous(
     search.examined() <= 5 * selected_size(bytes, selection)
   }
 
-  proof cursor.first_before(bytes, @pattern, before)
+  proof cursor.first_before(bytes, @pattern, before, selection)
   @search_before(text, before, selection).first()
 }
 
@@ -166,9 +166,8 @@ inline fn Searcher.search_from(self, text: GapBuffer, from: Int, selection: Sele
   claim result.remaining()
     == selected(matches_from(bytes, @pattern, from), @pattern.size, selection)
 
-  proof cursor.forward_from(bytes, @pattern, from)
-
   scope = Scope(selection, text.size())
+  proof cursor.forward_from(bytes, @pattern, from, selection, scope)
   Search(text, scope, @pattern, @forward, @grams, scope.passed_forward(from, @pattern.size))
 }
 
@@ -183,8 +182,7 @@ inline fn Searcher.search_before(
   claim result.remaining()
     == selected(matches_before(bytes, @pattern, before), @pattern.size, selection)
 
-  proof cursor.backward_from(bytes, @pattern, before)
-
   scope = Scope(selection, text.size())
+  proof cursor.backward_from(bytes, @pattern, before, selection, scope)
   Search(text, scope, @pattern, @backward, @grams, scope.passed_backward(before, @pattern.size))
 }

@@ -1,38 +1,49 @@
 // Rules about many calls, such as a whole pass. Nothing calls these functions. They use the package
 // as a program would, so that their claims can be proved of it.
 
-import ./gapsearch { GapBuffer, Searcher }
+import ./gapsearch { GapBuffer, Searcher, Selection }
+import ./search/model { is_selected_match, selected_size }
 import ./search/proofs/cursor
 import ./search/reader { Reader }
 import ./search/span { Span }
 import ./search/two_way { Search }
 
-// A loop over `matches` meets every match from the cursor on, once each, in order, and nothing
-// else.
-pub fn all_forward(text: GapBuffer, take pattern: List<u8>, from: Int) -> List<Int> {
+// A loop over `matches` meets every selected match from the cursor on, once each, in order, and
+// nothing else.
+pub fn all_forward(
+  text: GapBuffer,
+  take pattern: List<u8>,
+  from: Int,
+  selection: Selection?,
+) -> List<Int> {
   claim terminates
   claim every at: Int {
-    result.has(at) == (at >= from and appears_at(text.contents(), pattern, at))
+    result.has(at) == (at >= from and is_selected_match(text.contents(), pattern, selection, at))
   }
 
   claim every i in 1..result.size { result[i - 1] < result[i] }
 
-  proof cursor.all_from(text.contents(), pattern, from)
+  proof cursor.all_from(text.contents(), pattern, from, selection)
   searcher = Searcher(pattern)
-  searcher.matches(text, from).list()
+  searcher.matches(text, from, selection).list()
 }
 
-pub fn all_backward(text: GapBuffer, take pattern: List<u8>, before: Int) -> List<Int> {
+pub fn all_backward(
+  text: GapBuffer,
+  take pattern: List<u8>,
+  before: Int,
+  selection: Selection?,
+) -> List<Int> {
   claim terminates
   claim every at: Int {
-    result.has(at) == (at < before and appears_at(text.contents(), pattern, at))
+    result.has(at) == (at < before and is_selected_match(text.contents(), pattern, selection, at))
   }
 
   claim every i in 1..result.size { result[i - 1] > result[i] }
 
-  proof cursor.all_before(text.contents(), pattern, before)
+  proof cursor.all_before(text.contents(), pattern, before, selection)
   searcher = Searcher(pattern)
-  searcher.matches_backward(text, before).list()
+  searcher.matches_backward(text, before, selection).list()
 }
 
 // No contents can make a pass crawl, in either direction, wherever it starts or stops.
@@ -41,14 +52,15 @@ pub fn examined_after(
   text: GapBuffer,
   is_forward: Bool,
   cursor: Int,
+  selection: Selection?,
   steps: Int,
 ) -> Int {
-  claim result <= 5 * text.size()
+  claim result <= 5 * selected_size(text.contents(), selection)
 
   var found = if is_forward {
-    searcher.matches(text, cursor)
+    searcher.matches(text, cursor, selection)
   } else {
-    searcher.matches_backward(text, cursor)
+    searcher.matches_backward(text, cursor, selection)
   }
 
   for _ in 0..steps { _ = found.next() }
@@ -58,15 +70,15 @@ pub fn examined_after(
 // No kind of search goes around the count. Each only gets the buffer's bytes as spans, and only
 // reads those in the one method whose reads are proved to stay within the limit. A new method that
 // gives out a buffer's bytes needs a line here too.
-pub fn search_every_way(searcher: Searcher, text: GapBuffer, cursor: Int) {
+pub fn search_every_way(searcher: Searcher, text: GapBuffer, cursor: Int, selection: Selection?) {
   claim never uses GapBuffer.get
   claim never uses GapBuffer.list
   claim never uses GapBuffer.before_gap except [Reader.new]
   claim never uses GapBuffer.after_gap except [Reader.new]
   claim never uses Span.read except [Search.next_batch]
 
-  _ = searcher.find_next(text, cursor)
-  _ = searcher.find_previous(text, cursor)
-  _ = searcher.matches(text, cursor).count()
-  _ = searcher.matches_backward(text, cursor).count()
+  _ = searcher.find_next(text, cursor, selection)
+  _ = searcher.find_previous(text, cursor, selection)
+  _ = searcher.matches(text, cursor, selection).count()
+  _ = searcher.matches_backward(text, cursor, selection).count()
 }

@@ -54,6 +54,8 @@ pub spec fn shift(positions: [Int], distance: Int) -> [Int] { positions.map(at =
 pub fn Batch.shifted(self, distance: Size) -> Batch {
   claim result.list() == shift(@list(), distance)
 
+  proof shift_run(@origin, @step, @count, distance)
+  proof shift_bits(@origin, @step, @bits, distance)
   Batch { ..self, origin: @origin + distance }
 }
 
@@ -77,5 +79,21 @@ proof fn mirror_bits(origin: Int, step: Int, bits: u64, end: Int) {
 
   if bits != 0 {
     mirror_bits(origin, step, masks.clear_first_set_bit(bits), end)
+  }
+}
+
+proof fn shift_run(origin: Int, step: Int, count: Int, distance: Int) {
+  decreases count
+  claim run_list(origin + distance, step, count) == shift(run_list(origin, step, count), distance)
+
+  if count > 0 { shift_run(origin, step, count - 1, distance) }
+}
+
+proof fn shift_bits(origin: Int, step: Int, bits: u64, distance: Int) {
+  decreases bits
+  claim bit_list(origin + distance, step, bits) == shift(bit_list(origin, step, bits), distance)
+
+  if bits != 0 {
+    shift_bits(origin, step, masks.clear_first_set_bit(bits), distance)
   }
 }

@@ -29,6 +29,7 @@ pub spec fn Matches.pattern_size(self) -> Int { @search.pattern.size }
 pub fn of(take search: Search) -> Matches {
   proved require search.is_valid()
   claim result.remaining() == search.remaining() and result.text_size() == search.text_size()
+  claim result.pattern_size() == search.pattern.size
 
   Matches { search }
 }
@@ -45,6 +46,8 @@ pub Matches is Iterator {
     } else {
       (old self).remaining() == [] and @remaining() == []
     }
+
+    claim if result is some(at) { is_small(at) }
 
     if @count == 0 {
       if @bits == 0 {
@@ -81,6 +84,10 @@ inline fn Matches.next_in_run(edit self) -> Int {
 // A pass that leaves out each match which overlaps the last one that it yielded. It's a type of its
 // own so that an ordinary pass doesn't pay for that test.
 pub type SeparateMatches { all: Matches, last: Int? = none }
+  claim if @last is some(at) { is_small(at) }
+
+// The distance between two such positions can't overflow.
+spec fn is_small(at: Int) -> Bool { at.abs() <= 1 << 57 }
 
 // Turns the rest of this pass into one whose matches don't overlap. It examines the same bytes.
 pub fn Matches.separate(take self) -> SeparateMatches {
@@ -111,13 +118,15 @@ pub SeparateMatches is Iterator {
     }
 
     size = @all.search.pattern.size
-    while @all.next() is some(at) {
+    loop {
+      invariant @remaining() == (old self).remaining() and @text_size() == (old self).text_size()
+      decreases @all.remaining().size
+
+      at = try @all.next()
       if @last is some(last) and (at - last).abs() < size { continue }
       @last = at
       return at
     }
-
-    none
   }
 }
 

@@ -57,6 +57,7 @@ pub type Search {
   sifted: Sifted = Sifted {},
 }
   claim are_prepared(@pattern, @plan, @grams)
+  claim @start + @text.size() <= 1 << 48
 
 pub spec fn are_prepared(pattern: [u8], plan: Plan, grams: Grams?) -> Bool {
   plan.pattern() == plan.direction.view(pattern)
@@ -145,6 +146,7 @@ spec fn Search.follows(self, before: Search) -> Bool {
 spec fn Search.has_reported(self, before: Search, batch: Batch) -> Bool {
   @is_valid()
     and before.windows_left() == batch.list() + @windows_left()
+    and batch.origin <= @last_window()
     and (batch.count == 0 or batch.bits == 0)
     and (batch.count > 0 or batch.bits != 0 or @windows_left() == [])
 }
