@@ -2,8 +2,9 @@
 // as a program would, so that their claims can be proved of it.
 
 import ./gapsearch { GapBuffer, Searcher, Selection }
-import ./search/model { is_selected_match, selected_size }
+import ./search/model { is_selected_match, matches_before, matches_from, selected, selected_size }
 import ./search/proofs/cursor
+import ./search/proofs/separate
 import ./search/reader { Reader }
 import ./search/span { Span }
 import ./search/two_way { Search }
@@ -46,6 +47,60 @@ pub fn all_backward(
   searcher.matches_backward(text, before, selection).list()
 }
 
+// Separate matches are real ones, come in order and never share a byte. A match is only left out if
+// it overlaps one that came before it.
+pub fn separate_forward(
+  text: GapBuffer,
+  searcher: Searcher,
+  from: Int,
+  selection: Selection?,
+) -> List<Int> {
+  spec bytes = text.contents()
+  spec pattern = searcher.pattern
+  claim terminates
+  claim every at in result {
+    at >= from and is_selected_match(bytes, pattern, selection, at)
+  }
+
+  claim every i in 1..result.size { result[i - 1] + max(pattern.size, 1) <= result[i] }
+  claim every at: Int {
+    if at >= from and is_selected_match(bytes, pattern, selection, at) {
+      result.any(kept => separate.covers(:forward, kept, at, pattern.size))
+    }
+  }
+
+  spec all = selected(matches_from(bytes, pattern, from), pattern.size, selection)
+  proof cursor.all_from(bytes, pattern, from, selection)
+  proof separate.are_nearest(:forward, all, pattern.size, none)
+  searcher.matches(text, from, selection).separate().list()
+}
+
+pub fn separate_backward(
+  text: GapBuffer,
+  searcher: Searcher,
+  before: Int,
+  selection: Selection?,
+) -> List<Int> {
+  spec bytes = text.contents()
+  spec pattern = searcher.pattern
+  claim terminates
+  claim every at in result {
+    at < before and is_selected_match(bytes, pattern, selection, at)
+  }
+
+  claim every i in 1..result.size { result[i] + max(pattern.size, 1) <= result[i - 1] }
+  claim every at: Int {
+    if at < before and is_selected_match(bytes, pattern, selection, at) {
+      result.any(kept => separate.covers(:backward, kept, at, pattern.size))
+    }
+  }
+
+  spec all = selected(matches_before(bytes, pattern, before), pattern.size, selection)
+  proof cursor.all_before(bytes, pattern, before, selection)
+  proof separate.are_nearest(:backward, all, pattern.size, none)
+  searcher.matches_backward(text, before, selection).separate().list()
+}
+
 // No contents can make a pass crawl, in either direction, wherever it starts or stops.
 pub fn examined_after(
   searcher: Searcher,
@@ -54,6 +109,7 @@ pub fn examined_after(
   cursor: Int,
   selection: Selection?,
   steps: Int,
+  separate_steps: Int?,
 ) -> Int {
   claim result <= 5 * selected_size(text.contents(), selection)
 
@@ -64,7 +120,11 @@ pub fn examined_after(
   }
 
   for _ in 0..steps { _ = found.next() }
-  found.examined()
+  more_steps = separate_steps else return found.examined()
+
+  var apart = found.separate()
+  for _ in 0..more_steps { _ = apart.next() }
+  apart.examined()
 }
 
 // No kind of search goes around the count. Each only gets the buffer's bytes as spans, and only
@@ -81,4 +141,5 @@ pub fn search_every_way(searcher: Searcher, text: GapBuffer, cursor: Int, select
   _ = searcher.find_previous(text, cursor, selection)
   _ = searcher.matches(text, cursor, selection).count()
   _ = searcher.matches_backward(text, cursor, selection).count()
+  _ = searcher.matches(text, cursor, selection).separate().count()
 }
