@@ -21,6 +21,9 @@ pub type GapBuffer {
 // What the buffer holds, wherever its gap is. The claims below are written in these terms.
 pub spec fn GapBuffer.contents(self) -> [u8] { @storage[..@gap_start] + @storage[@gap_end..] }
 
+// The bytes that it has room for, including its gap.
+pub spec fn GapBuffer.capacity(self) -> Int { @storage.size }
+
 // Takes over the bytes without copying them. The gap starts out empty, at the end.
 pub fn GapBuffer.new(take bytes: List<u8> = []) -> GapBuffer {
   claim never panics
@@ -119,7 +122,7 @@ pub fn GapBuffer.overwrite(edit self, at: Int, bytes: [u8]) {
   claim never panics
   spec before = (old self).contents()
   claim @contents() == before[..at] + bytes + before[at + bytes.size..]
-  claim @gap_position() == (old self).gap_position()
+  claim @gap_position() == (old self).gap_position() and @capacity() == (old self).capacity()
 
   head_size = (@gap_start - at).clamp(0, bytes.size)  // This many go before the gap.
   tail_start = at + head_size + @gap_size()

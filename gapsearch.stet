@@ -14,9 +14,13 @@ part replace
 import ./buffer
 import ./search/grams { Grams }
 import ./search/matches
-import ./search/model { is_selected_match, matches_before, matches_from, selected, selected_size }
+import ./search/model {
+  end_of, is_selected_match, matches_before, matches_from, rewritten, selected, selected_size,
+  spliced, to_replace,
+}
 import ./search/plan { Plan }
 import ./search/proofs/cursor
+import ./search/proofs/stretches { hops }
 import ./search/selection as selections { Scope }
 import ./search/span { Tally }
 import ./search/two_way { Search, are_prepared }

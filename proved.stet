@@ -130,7 +130,12 @@ pub fn examined_after(
 // No kind of search goes around the count. Each only gets the buffer's bytes as spans, and only
 // reads those in the one method whose reads are proved to stay within the limit. A new method that
 // gives out a buffer's bytes needs a line here too.
-pub fn search_every_way(searcher: Searcher, text: GapBuffer, cursor: Int, selection: Selection?) {
+pub fn search_every_way(
+  searcher: Searcher,
+  edit text: GapBuffer,
+  cursor: Int,
+  selection: Selection?,
+) {
   claim never uses GapBuffer.get
   claim never uses GapBuffer.list
   claim never uses GapBuffer.before_gap except [Reader.new]
@@ -142,4 +147,5 @@ pub fn search_every_way(searcher: Searcher, text: GapBuffer, cursor: Int, select
   _ = searcher.matches(text, cursor, selection).count()
   _ = searcher.matches_backward(text, cursor, selection).count()
   _ = searcher.matches(text, cursor, selection).separate().count()
+  _ = searcher.replace_all(edit text, "x", selection)
 }

@@ -23,8 +23,8 @@ pub data Replaced {
 
 // What the search of a stretch found.
 data Found {
-  // The first `count` of these are its separate matches.
-  positions: [Int; stretch_matches] = [0; stretch_matches],
+  // The first `count` of these are its separate matches, counting from its start.
+  offsets: [Int; stretch_matches] = [0; stretch_matches],
   count: Int = 0,
   examined: Int = 0,
 }
@@ -39,36 +39,104 @@ pub fn Searcher.replace_all(
   selection: Selection? = none,
 ) -> Replaced {
   require if selection is some(given) { 0 <= given.start <= given.end <= text.size() }
+  claim never panics
+  claim terminates
+  spec before = (old text).contents()
+  spec all = to_replace(before, @pattern, selection)
+  claim text.contents() == spliced(before, all, @pattern.size, replacement)
+  claim result.count == all.size
+  claim 0 <= result.examined <= 6 * selected_size(before, selection)
+  claim has_gap_after(text, old text, all, @pattern.size, replacement)
+
+  // Nothing outside the selection is touched, and the new end is where the rest now begins.
+  spec start = if selection is some(given) { given.start } else { 0 }
+  spec end = if selection is some(given) { given.end } else { before.size }
+  claim start <= result.end <= text.size()
+  claim text.contents()[..start] == before[..start]
+    and text.contents()[result.end..] == before[end..]
 
   scope = Scope(selection, text.size())
-  size = @pattern.size
-  var from: Int = scope.start, end: Int = scope.end, count = 0, examined = 0
-  var found = Found {}
-  while 0 < size <= end - from {
-    stretch = Selection(from, from + min(stretch_matches * size, end - from))
-    @find_separate(text, stretch, edit found)
-    from = stretch.end - size + 1
-    var moved = 0
-    for at in found.positions[..found.count] {
-      replace_one(edit text, at + moved, size, replacement)
-      from = max(from, at + size)
-      moved += replacement.size - size
+  (size, original_size) = (@pattern.size, text.size())
+  proof if size > 0 { stretches.pass_is_hops(before, @pattern, selection, 0, none) }
+  prove all == hops(before, @pattern, start, end)
+
+  // The positions here are the original ones. What's yet to be replaced has moved as far as the
+  // buffer's end has.
+  var from: Int = scope.start, count = 0, examined = 0, found = Found {}
+  while 0 < size <= scope.end - from {
+    invariant 0 <= count <= all.size and all[count..] == hops(before, @pattern, from, end)
+    invariant start <= from <= end and end_of(all[..count], size) <= from
+    invariant text.contents() == spliced(before, all[..count], size, replacement)
+    invariant has_gap_after(text, old text, all[..count], size, replacement)
+    invariant 0 <= examined <= 6 * if 0 < size <= end - from { from - start } else { end - start }
+    decreases end - from
+
+    stop = min(from + stretch_matches * size, scope.end)
+    moved = text.size() - original_size
+    proof stretches.next_stretch(before, text.contents(), moved, @pattern, from, stop, end)
+    @find_separate(text, Selection(from + moved, stop + moved), edit found)
+    prove count + found.count <= all.size
+      and every i in 0..found.count { all[count + i] == from + found.offsets[i] }
+
+    for i in 0..found.count {
+      invariant text.contents() == spliced(before, all[..count + i], size, replacement)
+      invariant has_gap_after(text, old text, all[..count + i], size, replacement)
+
+      proof stretches.next_match(before, text.contents(), all, count + i, size, replacement)
+      replace_one(
+        edit text,
+        from + found.offsets[i] + text.size() - original_size,
+        size,
+        replacement,
+      )
     }
 
-    from += moved
-    end += moved
+    last_end = if found.count == 0 { from } else { from + found.offsets[found.count - 1] + size }
+    from = max(last_end, stop - size + 1)
     count += found.count
     examined += found.examined
   }
 
-  Replaced { count, end, examined }
+  proof stretches.rest_is_kept(before, all, size, replacement, start, end)
+  Replaced { count, end: scope.end + text.size() - original_size, examined }
+}
+
+// Where the gap has to be once these matches are replaced.
+spec fn has_gap_after(
+  text: GapBuffer,
+  original: GapBuffer,
+  matches: [Int],
+  size: Int,
+  replacement: [u8],
+) -> Bool {
+  if matches.size == 0 or replacement.size == size {
+    text.gap_position() == original.gap_position() and text.capacity() == original.capacity()
+  } else {
+    text.gap_position() == rewritten(original.contents(), matches, size, replacement).size
+  }
 }
 
 fn Searcher.find_separate(self, text: GapBuffer, stretch: Selection, edit found: Found) {
-  var pass = @matches(text, stretch.start, stretch).separate()
+  proved require @pattern.size > 0 and 0 <= stretch.start <= stretch.end <= text.size()
+  proved require stretch.end - stretch.start <= stretch_matches * @pattern.size
+  claim never allocates
+  spec all = hops(text.contents(), @pattern, stretch.start, stretch.end)
+  claim found.count == all.size <= stretch_matches
+  claim every i in 0..all.size { stretch.start + found.offsets[i] == all[i] }
+  claim 0 <= found.examined <= 5 * (stretch.end - stretch.start)
+
+  proof stretches.pass_is_hops(text.contents(), @pattern, stretch, 0, none)
+  proof stretches.few_fit(text.contents(), @pattern, stretch.start, stretch.end, stretch_matches)
+  var pass = @matches(text, selection: stretch).separate()
   found.count = 0
-  while pass.next() is some(at) {
-    found.positions[found.count] = at
+  loop {
+    invariant 0 <= found.count <= all.size and pass.remaining() == all[found.count..]
+    invariant every i in 0..found.count { stretch.start + found.offsets[i] == all[i] }
+    invariant pass.text_size() == stretch.end - stretch.start
+    decreases all.size - found.count
+
+    at = pass.next() else break
+    found.offsets[found.count] = at - stretch.start
     found.count += 1
   }
 
@@ -77,6 +145,15 @@ fn Searcher.find_separate(self, text: GapBuffer, stretch: Selection, edit found:
 
 // After the first of these, the gap only ever moves over the bytes between two matches.
 fn replace_one(edit text: GapBuffer, at: Int, size: Size, replacement: [u8]) {
+  proved require 0 <= at <= text.size() - size
+  spec before = (old text).contents()
+  claim text.contents() == before[..at] + replacement + before[at + size..]
+  claim if replacement.size == size {
+    text.gap_position() == (old text).gap_position() and text.capacity() == (old text).capacity()
+  } else {
+    text.gap_position() == at + replacement.size
+  }
+
   if replacement.size == size {
     text.overwrite(at, replacement)
   } else {

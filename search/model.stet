@@ -103,3 +103,33 @@ pub proof fn pass_over(text: [u8], pattern: [u8], start: Int, end: Int) {
 
   if start < end { pass_over(text, pattern, start + 1, end) }
 }
+
+// The matches that replace all has to replace, which are those of a separate forward pass.
+pub spec fn to_replace(text: [u8], pattern: [u8], selection: Selection?) -> [Int] {
+  if pattern.size == 0 { return [] }
+  separated(selected(matches_from(text, pattern, 0), pattern.size, selection), pattern.size, none)
+}
+
+// The text with each of these matches replaced, and the bytes around them kept in order.
+pub spec fn spliced(text: [u8], matches: [Int], size: Int, replacement: [u8]) -> [u8] {
+  rewritten(text, matches, size, replacement) + between(text, end_of(matches, size), text.size)
+}
+
+// The part of that which ends with the last replacement.
+pub spec fn rewritten(text: [u8], matches: [Int], size: Int, replacement: [u8]) -> [u8] {
+  decreases matches.size
+
+  last = matches.last() else return []
+  earlier = matches[..matches.size - 1]
+  rewritten(text, earlier, size, replacement)
+    + between(text, end_of(earlier, size), last)
+    + replacement
+}
+
+pub spec fn end_of(matches: [Int], size: Int) -> Int {
+  if matches.last() is some(last) { last + size } else { 0 }
+}
+
+spec fn between(text: [u8], start: Int, end: Int) -> [u8] {
+  if 0 <= start <= end <= text.size { text[start..end] } else { [] }
+}
