@@ -131,8 +131,9 @@ fn Searcher.find_separate(self, text: GapBuffer, stretch: Selection, edit found:
   found.count = 0
   loop {
     invariant 0 <= found.count <= all.size and pass.remaining() == all[found.count..]
+
+    // What the pass has yielded so far is in the array.
     invariant every i in 0..found.count { stretch.start + found.offsets[i] == all[i] }
-    invariant pass.text_size() == stretch.end - stretch.start
     decreases all.size - found.count
 
     at = pass.next() else break

@@ -69,16 +69,7 @@ pub proof fn backward_from(
   claim mirror(windows, scope.end - pattern.size)
     == selected(matches_before(text, pattern, before), pattern.size, selection)
 
-  if before > 0 {
-    backward_from(text, pattern, before - 1, selection, scope)
-    prove is_selected_match(text, pattern, selection, before - 1)
-      == (not scope.is_void
-        and appears_at(
-          seen,
-          Direction.backward.view(pattern),
-          scope.end - pattern.size - (before - 1),
-        ))
-  }
+  if before > 0 { backward_from(text, pattern, before - 1, selection, scope) }
 }
 
 // The two lists begin with the nearest match, if there is one.

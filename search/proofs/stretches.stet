@@ -98,8 +98,6 @@ pub proof fn next_match(
   claim 0 <= at <= edited.size - size
   claim spliced(text, done, size, replacement) == edited[..at] + replacement + edited[at + size..]
   claim rewritten(text, done, size, replacement).size == at + replacement.size
-
-  prove done[..count] == matches[..count]
 }
 
 // Splicing leaves alone what comes before and after a range that holds all of the matches.
