@@ -1,6 +1,6 @@
 # gapsearch
 
-A gap buffer for a hex editor, and a substring searcher that runs over it forwards or backwards, in linear time and constant space, however repetitive the bytes are. It reads both sides of the gap in place.
+A gap buffer for a hex editor, and a substring searcher that runs over it forwards or backwards, in linear time and constant space, however repetitive the bytes are. It reads both sides of the gap in place. It can keep to a selection, and replace all of a pattern's matches.
 
 Add it to your program with `stet add DIR local/gapsearch`, where DIR is this folder.
 
@@ -30,13 +30,50 @@ A match is named by the position of its first byte. Matches may overlap, and an 
 | `find_previous(buffer, before)` | Returns the last match that starts before `before`, or none. |
 | `matches(buffer, from)` | Yields each match at or after `from`, in rising order, as you ask for them. |
 | `matches_backward(buffer, before)` | Yields each match that starts before `before`, in falling order. |
-| `examined()` | On those two iterators, the bytes of the buffer that were looked at so far. On a searcher, the comparisons and lookups that preparing took. |
+| `separate()` | On either of those two iterators, leaves out the matches that overlap. |
+| `examined()` | On an iterator, the bytes of the buffer that were looked at so far. On a searcher, the comparisons and lookups that preparing took. |
 
 `from` and `before` may be any number. Leave them out to search the whole buffer. A search doesn't wrap around.
 
 To visit many matches, use an iterator. It remembers what it has read from one match to the next, while a loop of `find_next` reads each match afresh, which is slow where long matches overlap.
 
 An iterator can't be copied, and `for`, `list()` and `count()` use it up. To read `examined()` after a pass, keep the iterator in a `var`, and call `next()` on it.
+
+### Selections and separate matches
+```stet
+import local/gapsearch { GapBuffer, Searcher, Selection }
+
+fn main() {
+  buffer = GapBuffer("aaaaaaa".bytes)
+  searcher = Searcher("aa".bytes)
+  part = Selection(1, 6)
+  Console.print("{searcher.matches(buffer, selection: part).list()}")  // [1, 2, 3, 4]
+  Console.print("{searcher.matches(buffer, selection: part).separate().list()}")  // [1, 3]
+  Console.print("{searcher.matches_backward(buffer).separate().list()}")  // [5, 3, 1]
+  Console.print("{searcher.find_next(buffer, 5, part) is none}")  // true
+}
+```
+All four searches take a `Selection(start, end)` after the cursor, and then only the matches that are wholly inside it count. The end is excluded, and positions still count from the buffer's start. Start and end may be any numbers: the part outside the buffer is ignored, and a start after the end finds nothing. An empty pattern matches at each of the buffer's positions from start to end, both included. Leave the selection out, or pass `none`, for the whole buffer.
+
+`separate()` yields the match that the pass would have yielded first, and then each time the nearest one that shares no byte with the last one yielded. So the two directions may differ. An empty pattern still matches once at each position. It takes about as long as the pass would have, since it still goes by the matches that it leaves out.
+
+## Replacing
+```stet
+import local/gapsearch { GapBuffer, Searcher, Selection }
+
+fn main() {
+  var buffer = GapBuffer("ab-ab-ab-ab".bytes)
+  replaced = Searcher("ab".bytes).replace_all(edit buffer, "Z", Selection(1, 10))
+  Console.print(buffer.list().utf8_lossy())  // ab-Z-Z-ab
+  Console.print("{replaced.count} replaced, and it now ends at {replaced.end}")  // 2, and 8
+}
+```
+`replace_all(edit buffer, replacement, selection)` replaces the separate matches that a forward pass would have yielded before the call, with bytes of any length or none. Leave the selection out for the whole buffer.
+- A match that the replacing creates is left alone, and an empty pattern replaces nothing.
+- It returns the `count` that it replaced, the selection's new `end`, and the bytes that it `examined` to find them. That's **at most 6 for each byte** that the selection had. Moving and writing bytes don't count as examining them.
+- If nothing is replaced, or the two lengths are equal, the gap stays where it is and the buffer doesn't grow. Otherwise the gap ends up just after the last replacement.
+- A selection that's reversed or reaches outside the buffer is the caller's mistake, and panics before anything changes.
+- Apart from one move of the gap, and growing the buffer as inserts do, its time is in proportion to the selection and the bytes written. It works in place, and holds at most 512 positions at a time, on the stack.
 
 ## Editing
 | Call | What it does |
@@ -58,6 +95,8 @@ It's Crochemore and Perrin's two-way algorithm (search/two_way.stet), with a cri
 
 The search can only get at the buffer's bytes through `Span.read` (search/span.stet), which counts them. A shortcut is only taken if the plain algorithm could still finish within the limit of 5 reads a byte.
 
+Replace all (replace.stet) takes turns at searching a stretch of 512 patterns' lengths, and editing its matches. Stretches overlap by less than a pattern, which is why its limit is a little over 5.
+
 ## Speed
 These are rough times for a whole pass over 100 MB, on one core of a shared 2.3 GHz Xeon with AVX-512. One that takes about 10 ms is waiting on memory. `test/hostile.sh` prints the full table.
 
@@ -69,17 +108,22 @@ These are rough times for a whole pass over 100 MB, on one core of a shared 2.3 
 | A Fibonacci word | Its first 20 bytes | 5,572,808 | 30 ms |
 | Zeros | 4,096 zeros | 99,995,905 | 100 ms |
 
+Replacing in 100 MB of zeros takes about 0.2 s for 24,414 matches of 4,096 bytes, and about 1 s for 33 million of three bytes. `test/selection.sh` prints those and others.
+
 Preparing a short pattern takes about 200 ns, and finding a match a few bytes away about 40 ns. To time a hex editor's work on a 100 MB disk image, run `stet build bench/editor.stet -o tmp/editor && tmp/editor`.
 
 ## What's proved and what's tested
-**Proved, for every buffer, gap, pattern and cursor**
-- A search finds exactly what a byte-by-byte search would, in either direction. `find_next` and `find_previous` return the nearest match, and none only if there isn't one. The iterators yield every match once, in order, and nothing else.
-- A call of `find_next` or `find_previous`, or a whole pass of an iterator, examines at most 5 bytes for each byte of the buffer, counting all that a vector or a word loads.
+**Proved, for every buffer, gap, pattern, cursor and selection**
+- A search finds exactly what a byte-by-byte search would, in either direction, keeping just the matches that are wholly inside the selection. `find_next` and `find_previous` return the nearest match, and none only if there isn't one. The iterators yield every match once, in order, and nothing else.
+- Separate matches are real ones, come in order and never share a byte. A match is only left out if it overlaps one that was yielded before it.
+- A call of `find_next` or `find_previous`, or a whole pass of an iterator, separate or not, examines at most 5 bytes for each selected byte of the buffer, counting all that a vector or a word loads.
 - Preparing counts at most 15 comparisons and lookups for each byte of the pattern.
 - Preparing and searching never panic, and never loop forever.
 - An insert, a delete or an overwrite changes just the bytes that it's asked to, moving the gap changes none, and reading gives the buffer's contents. None of those panics, unless an edit or a move reaches outside the buffer.
+- Replace all leaves exactly what replacing a forward pass's separate matches would, with every other byte in order. Its count, the selection's new end and the gap's position are as described above, and the buffer doesn't grow if nothing is replaced or the lengths are equal.
+- Replace all reports at most 6 bytes examined for each selected byte. It never loops forever, and never panics if its selection is valid.
 
-The claims are in gapsearch.stet, buffer.stet and search/matches.stet, and those about many calls, such as a whole pass, are in proved.stet. The byte-by-byte search that they refer to is in search/model.stet, and the reasons are in search/proofs/.
+The claims are in gapsearch.stet, replace.stet, buffer.stet and search/matches.stet, and those about many calls, such as a whole pass, are in proved.stet. The byte-by-byte search that they refer to is in search/model.stet, and the reasons are in search/proofs/.
 
 **Enforced by the compiler**
 - Searching can't alter the buffer or move the gap, since it only has read access.
@@ -89,7 +133,8 @@ The claims are in gapsearch.stet, buffer.stet and search/matches.stet, and those
 **Where the proofs stop**
 - The limit of 5 is on reads of the buffer. It leaves out prefetch hints, which load nothing that the search can see, and it isn't a limit on time. It covers one call or one pass, and not a loop of `find_next`. Bytes count when they're fetched, so testing the same ones again doesn't add to it.
 - A searcher's `examined()` is added up by the code that prepares it. That the sum leaves nothing out is only tested, on a few patterns.
-- Running out of memory, when an insert grows the buffer or `list()` copies it, isn't covered.
+- Replace all's `examined` is the sum of its searches' counts. That the sum leaves none out is only tested.
+- Running out of memory, when an insert or a replace grows the buffer or `list()` copies it, isn't covered.
 - The proofs assume that Stet's compiler and standard library are right.
 
 **Only tested**
@@ -97,12 +142,13 @@ The claims are in gapsearch.stet, buffer.stet and search/matches.stet, and those
 - Reaching one match costs in proportion to its distance and the pattern's length, however large the buffer is.
 - Long patterns skip most of a text.
 - Sixteen hostile searches of 100 MB, in each direction, finish within two minutes in all. That includes preparing a pattern of a million bytes.
+- Replace all's time: eleven hostile replacements in 100 MB each finish within ten seconds. So do 100,000 searches, or 100,000 replacements, in small selections of such a buffer.
 
-The tests also compare searches with a plain one, on every short text of 0s and 1s and on generated awkward samples, and run each shortcut with its credit nearly spent.
+The tests also compare searches and replacements with plain ones, on every short text of 0s and 1s and on generated awkward samples, and run each shortcut with its credit nearly spent.
 
 **Checked at run time**
-- That an edit or a move stays inside the buffer.
+- That an edit or a move stays inside the buffer, and so does replace all's selection, which mustn't be reversed.
 
-`stet add` still reports some unproved guards, and one loop that may not terminate. It only makes a brief check, which leaves out the claims. Those prove that the loop ends, and that no guard fails on a valid call. To prove them again in your own project, run `stet prove deps`.
+`stet add` still reports some unproved guards, and two loops that may not terminate. It only makes a brief check, which leaves out the claims. Those prove that the loops end, and that no guard fails on a valid call. To prove them again in your own project, run `stet prove deps`.
 
 A file that says `must not panic` can't call the searcher, since a release rejects those same guards. Use `must only panic explicitly` there, and put `claim never panics` on your function that searches.
