@@ -6,6 +6,9 @@
 //
 // Each search may be given a selection, and then only the matches that are wholly inside it count.
 // Positions still count from the buffer's start. Any part that's outside the buffer is ignored.
+//
+// A search that wraps goes on from the far end of the selection, or else of the buffer, until it's
+// back at its cursor. No match runs off one end and onto the other.
 
 pub module
 
@@ -15,8 +18,8 @@ import ./buffer
 import ./search/grams { Grams }
 import ./search/matches
 import ./search/model {
-  end_of, is_selected_match, matches_before, matches_from, rewritten, selected, selected_size,
-  spliced, to_replace,
+  end_of, is_selected_match, is_sooner_before, is_sooner_from, matches_before, matches_from,
+  rewritten, selected, selected_size, spliced, to_replace, wrapped_before, wrapped_from,
 }
 import ./search/plan { Plan }
 import ./search/proofs/cursor
@@ -54,7 +57,8 @@ pub fn Searcher.examined(self) -> Int {
   @forward.examined + @backward.examined + if @grams is none { 0 } else { @pattern.size }
 }
 
-// Returns the first match at or after `from`, which may be any number.
+// Returns the first match at or after `from`, which may be any number. If there's none, and it's
+// asked to wrap, it returns the first of all.
 //
 // To visit many matches, use `matches`. Each call of this reads its match afresh, so a loop of them
 // is slow where long matches overlap.
@@ -63,20 +67,25 @@ pub fn Searcher.find_next(
   text: GapBuffer,
   from: Int = 0,
   selection: Selection? = none,
+  wrap: Bool = false,
 ) -> Int? {
   claim never allocates
   claim never panics
   claim terminates
   spec bytes = text.contents()
-  claim result == selected(matches_from(bytes, @pattern, from), @pattern.size, selection).first()
+  spec ahead = selected(matches_from(bytes, @pattern, from), @pattern.size, selection)
+  spec wrapped = if wrap { wrapped_from(bytes, @pattern, from, selection) } else { [] }
+  claim result == (ahead + wrapped).first()
 
   // It never points at other bytes, and never passes over a match.
   claim if result is some(at) {
-    at >= from and is_selected_match(bytes, @pattern, selection, at)
+    (wrap or at >= from) and is_selected_match(bytes, @pattern, selection, at)
   }
 
-  claim every at in from..(result else bytes.size + 1) {
-    not is_selected_match(bytes, @pattern, selection, at)
+  claim every at: Int {
+    if (wrap or at >= from) and is_selected_match(bytes, @pattern, selection, at) {
+      result is some(found) and not is_sooner_from(from, at, found)
+    }
   }
 
   // One counter has all of its reads, and that stays within the limit.
@@ -86,31 +95,37 @@ pub fn Searcher.find_next(
   }
 
   proof cursor.first_from(bytes, @pattern, from, selection)
-  @search_from(text, from, selection).first()
+  @search_from(text, from, selection, wrap).first()
 }
 
 // Returns the last match that starts before `before`, which may be any number. The match itself may
-// reach past it. To visit many matches, use `matches_backward`.
+// reach past it. If there's none, and it's asked to wrap, it returns the last of all.
+//
+// To visit many matches, use `matches_backward`.
 pub fn Searcher.find_previous(
   self,
   text: GapBuffer,
   before: Int = Int.max_value(),
   selection: Selection? = none,
+  wrap: Bool = false,
 ) -> Int? {
   claim never allocates
   claim never panics
   claim terminates
   spec bytes = text.contents()
-  claim result
-    == selected(matches_before(bytes, @pattern, before), @pattern.size, selection).first()
+  spec ahead = selected(matches_before(bytes, @pattern, before), @pattern.size, selection)
+  spec wrapped = if wrap { wrapped_before(bytes, @pattern, before, selection) } else { [] }
+  claim result == (ahead + wrapped).first()
 
   // It never points at other bytes, and never passes over a match.
   claim if result is some(at) {
-    at < before and is_selected_match(bytes, @pattern, selection, at)
+    (wrap or at < before) and is_selected_match(bytes, @pattern, selection, at)
   }
 
-  claim every at in (result else -1) + 1..before {
-    not is_selected_match(bytes, @pattern, selection, at)
+  claim every at: Int {
+    if (wrap or at < before) and is_selected_match(bytes, @pattern, selection, at) {
+      result is some(found) and not is_sooner_before(before, at, found)
+    }
   }
 
   // One counter has all of its reads, and that stays within the limit.
@@ -120,7 +135,7 @@ pub fn Searcher.find_previous(
   }
 
   proof cursor.first_before(bytes, @pattern, before, selection)
-  @search_before(text, before, selection).first()
+  @search_before(text, before, selection, wrap).first()
 }
 
 // Yields each match at or after `from`, in rising order. For matches that don't overlap, call
@@ -164,7 +179,13 @@ pub fn Searcher.matches_backward(
   matches.of(@search_before(text, before, selection))
 }
 
-inline fn Searcher.search_from(self, text: GapBuffer, from: Int, selection: Selection?) -> Search {
+inline fn Searcher.search_from(
+  self,
+  text: GapBuffer,
+  from: Int,
+  selection: Selection?,
+  wrap: Bool = false,
+) -> Search {
   spec bytes = text.contents()
   claim result.is_valid() and result.text_size() == selected_size(bytes, selection)
   claim result.remaining()
@@ -172,7 +193,7 @@ inline fn Searcher.search_from(self, text: GapBuffer, from: Int, selection: Sele
 
   scope = Scope(selection, text.size())
   proof cursor.forward_from(bytes, @pattern, from, selection, scope)
-  Search(text, scope, @pattern, @forward, @grams, scope.passed_forward(from, @pattern.size))
+  Search(text, scope, @pattern, @forward, @grams, scope.passed_forward(from, @pattern.size), wrap)
 }
 
 inline fn Searcher.search_before(
@@ -180,6 +201,7 @@ inline fn Searcher.search_before(
   text: GapBuffer,
   before: Int,
   selection: Selection?,
+  wrap: Bool = false,
 ) -> Search {
   spec bytes = text.contents()
   claim result.is_valid() and result.text_size() == selected_size(bytes, selection)
@@ -188,5 +210,6 @@ inline fn Searcher.search_before(
 
   scope = Scope(selection, text.size())
   proof cursor.backward_from(bytes, @pattern, before, selection, scope)
-  Search(text, scope, @pattern, @backward, @grams, scope.passed_backward(before, @pattern.size))
+  window = scope.passed_backward(before, @pattern.size)
+  Search(text, scope, @pattern, @backward, @grams, window, wrap)
 }

@@ -62,6 +62,26 @@ pub spec fn is_selected_match(text: [u8], pattern: [u8], selection: Selection?, 
   appears_at(text, pattern, at) and is_inside(selection, at, pattern.size)
 }
 
+// The matches that a forward search wraps around to, which are those that start before its cursor.
+pub spec fn wrapped_from(text: [u8], pattern: [u8], from: Int, selection: Selection?) -> [Int] {
+  selected(matches_from(text, pattern, 0), pattern.size, selection).filter(at => at < from)
+}
+
+// Those that a backward search wraps around to, which are the ones that don't.
+pub spec fn wrapped_before(text: [u8], pattern: [u8], before: Int, selection: Selection?) -> [Int] {
+  all = selected(matches_before(text, pattern, text.size + 1), pattern.size, selection)
+  all.filter(at => at >= before)
+}
+
+// A forward search from this cursor comes to one position before another, if it goes on to wrap.
+pub spec fn is_sooner_from(from: Int, at: Int, other: Int) -> Bool {
+  if (at >= from) == (other >= from) { at < other } else { at >= from }
+}
+
+pub spec fn is_sooner_before(before: Int, at: Int, other: Int) -> Bool {
+  if (at < before) == (other < before) { at > other } else { at < before }
+}
+
 // How many of the text's bytes are selected.
 pub spec fn selected_size(text: [u8], selection: Selection?) -> Int {
   given = selection else return text.size

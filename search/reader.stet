@@ -45,6 +45,15 @@ pub fn Reader.size(self) -> Int { @near.size() + @far.size() }
 
 pub fn Reader.examined(self) -> Int { @tally.examined }
 
+// Drops all but the first `size` bytes of the text. The tally goes on.
+pub fn Reader.truncate(edit self, direction: Direction, size: Int) {
+  proved require 0 <= size <= @size()
+  claim @view(direction) == (old self).view(direction)[..size]
+
+  @far = @far.part(direction, 0, max(size - @near.size(), 0))
+  @near = @near.part(direction, 0, min(size, @near.size()))
+}
+
 pub inline fn Reader.byte(edit self, direction: Direction, offset: Int) -> u8 {
   claim result == @view(direction)[offset]
   claim @examined() == (old self).examined() + 1

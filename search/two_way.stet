@@ -37,7 +37,14 @@ pub type Search {
   // The text is the selected part of the buffer, which begins at this position.
   start: Size,
 
-  first_window: Size,
+  // Once the search has wrapped, this is negative by the number of windows that it passed before.
+  first_window: Int,
+
+  // It has yet to go back for the windows before the first.
+  will_wrap: Bool,
+
+  // The part of the limit that's set aside for going back.
+  reserve: Size,
 
   // Every window before this one has been reported or ruled out.
   window: Int,
@@ -57,7 +64,11 @@ pub type Search {
   sifted: Sifted = Sifted {},
 }
   claim are_prepared(@pattern, @plan, @grams)
-  claim @start + @text.size() <= 1 << 48
+  claim @start + @text_size() <= 1 << 48
+  claim if @will_wrap {
+    0 < @first_window <= @text.size() - @pattern.size + 1
+      and @reserve == reserve_to_wrap(@first_window, @pattern.size)
+  }
 
 pub spec fn are_prepared(pattern: [u8], plan: Plan, grams: Grams?) -> Bool {
   plan.pattern() == plan.direction.view(pattern)
@@ -76,17 +87,25 @@ spec fn Search.is_match(self, window: Int) -> Bool {
 spec fn Search.windows_left(self) -> [Int] { matches_from(@seen_text(), @seen_pattern(), @window) }
 
 // The same, as positions in the buffer.
-pub spec fn Search.remaining(self) -> [Int] {
+pub spec fn Search.remaining(self) -> [Int] { @positions(@windows_left()) }
+
+// The matches that it has yet to go back for.
+pub spec fn Search.after_wrap(self) -> [Int] {
+  if not @will_wrap { return [] }
+  @positions(matches_from(@seen_text(), @seen_pattern(), 0).filter(at => at < @first_window))
+}
+
+spec fn Search.positions(self, windows: [Int]) -> [Int] {
   if @plan.direction is :forward {
-    shift(@windows_left(), @start)
+    shift(windows, @start)
   } else {
-    mirror(@windows_left(), @start + @seen_text().size - @pattern.size)
+    mirror(windows, @start + @seen_text().size - @pattern.size)
   }
 }
 
 // What the fields' comments say is true. It holds between any two steps.
 pub spec fn Search.is_valid(self) -> Bool {
-  @first_window <= @window <= @seen_text().size + if @pattern.size == 0 { 1 } else { 0 }
+  max(@first_window, 0) <= @window <= @seen_text().size + if @pattern.size == 0 { 1 } else { 0 }
     and (@known == 0
       or @known == @plan.overlap and begins_at(@seen_text(), @seen_pattern(), @window, @known))
     and (not @is_in_run or @known == @plan.overlap)
@@ -103,7 +122,7 @@ pub spec fn Search.is_valid(self) -> Bool {
 spec fn Search.slack(self) -> Int {
   size = @seen_text().size
   owed = plain_reads_per_byte * (size - @window) - max(@known - @plan.cut, 0)
-  reads_per_byte * (size - @first_window) - owed - @examined()
+  reads_per_byte * (size - @first_window) - @reserve - owed - @examined()
 }
 
 // Each match that's left in the stretch is a candidate. If it's exact, each candidate is one of
@@ -158,6 +177,7 @@ pub inline fn Search.new(
   plan: Plan,
   grams: read Grams?,
   window: Int,
+  wrap: Bool = false,
 ) -> Search {
   spec text = plan.direction.view(buffer.contents()[scope.start..scope.end])
   spec windows = matches_from(text, plan.direction.view(pattern), window)
@@ -172,6 +192,7 @@ pub inline fn Search.new(
       mirror(windows, scope.end - pattern.size)
     }
 
+  will_wrap = wrap and window > 0 and not scope.is_void
   Search {
     pattern,
     plan,
@@ -179,8 +200,35 @@ pub inline fn Search.new(
     text: Reader(buffer, scope.start, scope.end, plan.direction),
     start: scope.start,
     first_window: window,
+    will_wrap,
+    reserve: if will_wrap { reserve_to_wrap(window, pattern.size) } else { 0 },
     window,
   }
+}
+
+// The windows before the first reach past it, so a search that wraps reads those bytes in both of
+// its parts, though the limit counts them once. This is what the plain algorithm may need for those
+// windows, beyond the share of the bytes that the first part leaves alone.
+inline fn reserve_to_wrap(first_window: Int, pattern_size: Size) -> Size {
+  max(plain_reads_per_byte * (first_window + pattern_size - 1) - reads_per_byte * first_window, 0)
+}
+
+// Goes back for the windows before the first, if it has yet to, and says whether it did. The text
+// is cut to end with the last of those, so that the search stops there.
+pub fn Search.wrap_around(edit self) -> Bool {
+  claim never uses Tally.new
+  proved require @is_valid() and @remaining() == []
+  claim @is_valid() and @text_size() == (old self).text_size()
+  claim @remaining() == (old self).after_wrap() and @after_wrap() == []
+  claim result or @remaining() == []
+
+  if not @will_wrap { return false }
+  passed = @last_window() + 1 - @first_window
+  @text.truncate(@plan.direction, @text.size() - passed)
+  if @plan.direction is :backward { @start += passed }
+  (@first_window, @will_wrap, @reserve) = (-passed, false, 0)
+  (@window, @known, @is_in_run, @next_leap, @sifted) = (0, 0, false, 0, Sifted {})
+  true
 }
 
 // Finds the next few matches. The batch is only empty if there are no more.
@@ -204,9 +252,10 @@ pub fn Search.next_batch(edit self) -> Batch {
 
 pub inline fn Search.first(take self) -> Int? {
   proved require @is_valid()
-  claim result == @remaining().first()
+  claim result == (@remaining() + @after_wrap()).first()
 
-  @next_batch().first()
+  if @next_batch().first() is some(at) { return at }
+  if @wrap_around() { @next_batch().first() } else { none }
 }
 
 simd fn Search.search_on(edit self) -> Batch {
@@ -222,7 +271,8 @@ simd fn Search.search_on(edit self) -> Batch {
 
 pub fn Search.examined(self) -> Int { @text.examined() }
 
-pub spec fn Search.text_size(self) -> Int { @seen_text().size }
+// This includes what wrapping cut off.
+pub spec fn Search.text_size(self) -> Int { @seen_text().size - min(@first_window, 0) }
 
 // This is negative if the pattern is longer than the text.
 fn Search.last_window(self) -> Int { @text.size() - @pattern.size }
@@ -231,7 +281,7 @@ fn Search.last_window(self) -> Int { @text.size() - @pattern.size }
 // shortcut asks first, so however badly they do, the plain algorithm can finish within the limit.
 inline fn Search.credit(self) -> Int {
   // It may borrow a little from the text that's left, but never the plain algorithm's share.
-  spare = (reads_per_byte - plain_reads_per_byte) * (@text.size() - @window)
+  spare = (reads_per_byte - plain_reads_per_byte) * (@text.size() - @window) - @reserve
   loan = min(spare, plain_reads_per_byte * @pattern.size + 2 * max_windows)
   reads_per_byte * (@window - @first_window) + loan - @text.examined()
 }

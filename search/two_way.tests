@@ -65,3 +65,27 @@ test "following a run spends no more than its credit" {
     0
   })
 }
+
+test "a search that has spent all that it may can still wrap within the limit" {
+  direction = each(Direction.all)
+  pattern = zeros(each(1, 2, 50, 100))
+  buffer = GapBuffer(zeros(101))
+  plan = Plan(pattern, direction)
+  scope = Scope(none, buffer.size())
+  for first in 1..=scope.place_count(pattern.size) {
+    var search = Search(buffer, scope, pattern, plan, none, first, wrap: true)
+
+    // It's as if the shortcuts had ruled out every window, and used up the credit to do that.
+    search.window = buffer.size()
+    while search.credit() > 0 { _ = search.text.byte(direction, 0) }
+
+    expect search.wrap_around()
+    var count = 0
+    while search.window <= search.last_window() {
+      batch = search.next_batch()
+      count += batch.count + batch.bits.count_ones()
+    }
+
+    expect count == first and search.examined() <= 5 * buffer.size()
+  }
+}
