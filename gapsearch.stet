@@ -31,6 +31,7 @@ import ./search/two_way { Search, are_prepared }
 pub type GapBuffer = buffer.GapBuffer
 pub type Matches = matches.Matches
 pub type SeparateMatches = matches.SeparateMatches
+pub type WrappingMatches = matches.WrappingMatches
 pub type Selection = selections.Selection
 
 // A pattern that's ready to search for. It isn't tied to a buffer, so it can be kept across edits.
@@ -177,6 +178,44 @@ pub fn Searcher.matches_backward(
   claim Tally.new.calls.size <= 1
 
   matches.of(@search_before(text, before, selection))
+}
+
+// Yields each match at or after `from`, and then each that starts before it, both in rising order.
+pub fn Searcher.wrapping_matches(
+  self,
+  text: GapBuffer,
+  from: Int,
+  selection: Selection? = none,
+) -> WrappingMatches {
+  claim never allocates
+  claim never panics
+  claim terminates
+  spec bytes = text.contents()
+  spec ahead = selected(matches_from(bytes, @pattern, from), @pattern.size, selection)
+  claim result.remaining() == ahead + wrapped_from(bytes, @pattern, from, selection)
+  claim result.text_size() == selected_size(bytes, selection)
+  claim Tally.new.calls.size <= 1
+
+  matches.wrapping(@search_from(text, from, selection, wrap: true))
+}
+
+// Yields each match that starts before `before`, and then the rest, both in falling order.
+pub fn Searcher.wrapping_matches_backward(
+  self,
+  text: GapBuffer,
+  before: Int,
+  selection: Selection? = none,
+) -> WrappingMatches {
+  claim never allocates
+  claim never panics
+  claim terminates
+  spec bytes = text.contents()
+  spec ahead = selected(matches_before(bytes, @pattern, before), @pattern.size, selection)
+  claim result.remaining() == ahead + wrapped_before(bytes, @pattern, before, selection)
+  claim result.text_size() == selected_size(bytes, selection)
+  claim Tally.new.calls.size <= 1
+
+  matches.wrapping(@search_before(text, before, selection, wrap: true))
 }
 
 inline fn Searcher.search_from(

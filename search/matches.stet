@@ -136,3 +136,46 @@ pub fn SeparateMatches.examined(self) -> Int {
 
   @all.examined()
 }
+
+// A pass that carries on from the far end, and stops where it began. It's a type of its own so that
+// it has no `separate`, which wouldn't notice that its last match overlaps its first.
+pub type WrappingMatches { pass: Matches }
+
+pub fn wrapping(take search: Search) -> WrappingMatches {
+  proved require search.is_valid()
+  claim result.remaining() == search.remaining() + search.after_wrap()
+  claim result.text_size() == search.text_size()
+
+  WrappingMatches { pass: of(search) }
+}
+
+pub spec fn WrappingMatches.remaining(self) -> [Int] {
+  @pass.remaining() + @pass.search.after_wrap()
+}
+
+pub spec fn WrappingMatches.text_size(self) -> Int { @pass.text_size() }
+
+pub WrappingMatches is Iterator {
+  inline fn next(edit self) -> Int? {
+    claim never allocates
+    claim never panics
+    claim terminates
+    claim @text_size() == (old self).text_size()
+    claim if result is some(at) {
+      (old self).remaining() == [at] + @remaining()
+    } else {
+      (old self).remaining() == [] and @remaining() == []
+    }
+
+    if @pass.next() is some(at) { return at }
+    if @pass.search.wrap_around() { @pass.next() } else { none }
+  }
+}
+
+// This counts both parts of the pass.
+pub fn WrappingMatches.examined(self) -> Int {
+  claim never panics
+  claim 0 <= result <= 5 * @text_size()
+
+  @pass.examined()
+}

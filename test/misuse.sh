@@ -34,5 +34,6 @@ check 'var found = searcher.matches(buffer)' 'while found.next() is not none {}'
 refuses 'found = searcher.matches(buffer)' '_ = found.count()'
 refuses 'found = searcher.matches_backward(buffer)' '_ = found.list()'
 refuses 'found = searcher.matches(buffer).separate()' '_ = found.count()'
+refuses 'found = searcher.wrapping_matches(buffer, 1)' '_ = found.count()'
 refuses 'found = searcher.matches(buffer)' '_ = found.separate().count()'
 refuses 'found = searcher.matches(buffer)' 'for _ in copy found {}'

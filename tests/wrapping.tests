@@ -1,4 +1,4 @@
-import gapsearch { GapBuffer, Searcher, Selection }
+import gapsearch { GapBuffer, Searcher, Selection, WrappingMatches }
 import random
 import ./helpers { binary_strings, plain_selected, with_gap }
 import ./samples { awkward_sample }
@@ -13,6 +13,17 @@ test "a find only carries on from the far end if it's asked to" {
   expect searcher.find_next(buffer, 8) is none and searcher.find_previous(buffer, 0) is none
 }
 
+test "a pass yields the matches ahead of the cursor, and then the others" {
+  buffer = with_gap("ab-ab-ab", each(0..=8), "ab")
+  searcher = Searcher("ab".bytes)
+  expect searcher.wrapping_matches(buffer, 3).list() == [3, 6, 0]
+  expect searcher.wrapping_matches_backward(buffer, 3).list() == [0, 6, 3]
+  for cursor in [-5, 99] {
+    expect searcher.wrapping_matches(buffer, cursor).list() == [0, 3, 6]
+    expect searcher.wrapping_matches_backward(buffer, cursor).list() == [6, 3, 0]
+  }
+}
+
 test "a search wraps within its selection" {
   buffer = with_gap("ab-ab-ab-ab", each(0..=11), "ab")
   searcher = Searcher("ab".bytes)
@@ -20,6 +31,9 @@ test "a search wraps within its selection" {
   expect searcher.find_previous(buffer, 3, Selection(2, 9), wrap: true) == 6
   expect searcher.find_next(buffer, 8, Selection(7, 2), wrap: true) is none
   expect searcher.find_previous(buffer, 3, Selection(7, 2), wrap: true) is none
+  expect searcher.wrapping_matches(buffer, 6, Selection(2, 9)).list() == [6, 3]
+  expect searcher.wrapping_matches(buffer, 6, Selection(7, 2)).list() == []
+  expect searcher.wrapping_matches_backward(buffer, 6, Selection(7, 2)).list() == []
 }
 
 test "a find wraps around to a lone match, even one that the cursor is in" {
@@ -34,19 +48,48 @@ test "no match runs off the end and onto the start" {
   searcher = Searcher("ab".bytes)
   expect searcher.find_next(buffer, 1, wrap: true) is none
   expect searcher.find_previous(buffer, 1, wrap: true) is none
+  expect searcher.wrapping_matches(buffer, 1).list() == []
+  expect searcher.wrapping_matches_backward(buffer, 1).list() == []
+}
+
+test "an empty pattern wraps, once at each position" {
+  buffer = with_gap("abc", each(0..=3), "x")
+  searcher = Searcher([])
+  expect searcher.wrapping_matches(buffer, 2).list() == [2, 3, 0, 1]
+  expect searcher.wrapping_matches_backward(buffer, 2).list() == [1, 0, 3, 2]
+}
+
+test "a pass counts the reads of both of its parts" {
+  // Every byte is a match, so each has to be read.
+  buffer = with_gap("aaaaaaaa", 5, "a")
+  searcher = Searcher("a".bytes)
+  var pass = searcher.wrapping_matches(buffer, 3), counts = List<Int>()
+  while pass.next() is not none { counts.push(pass.examined()) }
+  expect counts.is_sorted() and pass.examined() >= 8
+}
+
+// Returns the matches of a whole pass, which has to stay ended and keep to the limit.
+fn run_pass(take pass: WrappingMatches, selected_size: Int) -> List<Int> {
+  var found = List<Int>()
+  while pass.next() is some(at) { found.push(at) }
+  expect pass.next() is none and pass.examined() <= 5 * selected_size
+  found
 }
 
 // Compares each kind of wrapping search with the plain one's matches.
 fn check_wrapping(searcher: Searcher, buffer: GapBuffer, selection: Selection?, cursor: Int) {
   part = selection else Selection(0, buffer.size())
   all = plain_selected(buffer.list(), searcher.pattern, part)
+  size = plain_selected(List.filled(buffer.size(), u8(0)), [0], part).size
   (earlier, later) = (all.filter(at => at < cursor), all.filter(at => at >= cursor))
 
   forward = later + earlier
   expect searcher.find_next(buffer, cursor, selection, wrap: true) == forward.first()
+  expect run_pass(searcher.wrapping_matches(buffer, cursor, selection), size) == forward
 
   backward = earlier.reversed() + later.reversed()
   expect searcher.find_previous(buffer, cursor, selection, wrap: true) == backward.first()
+  expect run_pass(searcher.wrapping_matches_backward(buffer, cursor, selection), size) == backward
 }
 
 test "every short text, pattern, gap and cursor wraps as a plain search would" {
@@ -77,6 +120,14 @@ test "a long pattern's lone match is found from each cursor" {
   buffer = with_gap(concat([List.filled(300, u8(0)), pattern, List.filled(300, u8(0))]), 400, [0])
   searcher = Searcher(pattern)
   for cursor in 0..=buffer.size() { check_wrapping(searcher, buffer, none, cursor) }
+}
+
+test "a run of overlapping matches is cut at the cursor, and then finished" {
+  unit = each("a", "ab", "aab").bytes
+  text = unit.repeat(600 / unit.size)
+  buffer = with_gap(text, 301, unit)
+  searcher = Searcher(text[..each(3, 70, 450, 600)])
+  for cursor in 0..=buffer.size() by 7 { check_wrapping(searcher, buffer, none, cursor) }
 }
 
 test "awkward samples wrap as a plain search would" (seed: u64) {
