@@ -1,7 +1,7 @@
-// Times selections, separate matches and replace all in buffers of a hundred megabytes. It exits
-// with 1 if an answer is wrong, or if a job examines too much or takes too long.
+// Times selections, separate matches, wrapping and replace all in buffers of a hundred megabytes.
+// It exits with 1 if an answer is wrong, or if a job examines too much or takes too long.
 
-import gapsearch { GapBuffer, Searcher, Selection }
+import gapsearch { GapBuffer, Searcher, Selection, WrappingMatches }
 import random
 import ./contents { cycle, fibonacci_word, random_bits, zeros }
 
@@ -14,6 +14,11 @@ fn main() -> u8 {
     search_small_selections(),
     replace_in_small_selections(),
     count_blank_sectors(),
+    wrap_hostile("4,096 zeros", zeros(size), zeros(4096), size - 4095),
+    wrap_hostile("half of all the zeros", zeros(size), zeros(size / 2), size / 2 + 1),
+    wrap_hostile("a one amid zeros", zeros(size), zeros(500_000) + [1] + zeros(500_000), 0),
+    wrap_hostile("runs just too short", cycle(zeros(999) + [1], size), zeros(1000), 0),
+    wrap_hostile("aba in abab", cycle("ab", size), "aba".bytes, size / 2 - 1),
     replace_zeros(4096, 1, 24_414, 256),
     replace_zeros(3, 4, 33_333_333, 1),
     replace_zeros(1, 0, size, 0),
@@ -70,6 +75,25 @@ fn count_blank_sectors() -> Bool {
     searcher.matches(buffer).separate().count() == size / 512
       and searcher.matches_backward(buffer).separate().count() == size / 512
   })
+}
+
+// Makes a wrapping pass in each direction, from a place near each end and from one between them.
+fn wrap_hostile(name: Str, take text: List<u8>, take pattern: List<u8>, count: Int) -> Bool {
+  buffer = split(text, size / 2)
+  cursors = [1, size / 3, size - pattern.size]
+  searcher = Searcher(pattern)
+  timed("wrap 6 times for {name}", () => cursors.all(cursor => {
+    yields(searcher.wrapping_matches(buffer, cursor), count)
+      and yields(searcher.wrapping_matches_backward(buffer, cursor), count)
+      and (searcher.find_next(buffer, cursor, wrap: true) is none) == (count == 0)
+      and (searcher.find_previous(buffer, cursor, wrap: true) is none) == (count == 0)
+  }))
+}
+
+fn yields(take pass: WrappingMatches, expected: Int) -> Bool {
+  var count = 0
+  while pass.next() is not none { count += 1 }
+  count == expected and pass.examined() <= 5 * size
 }
 
 // Replaces runs of zeros with runs of ones, which has to leave just ones and then a few zeros.
