@@ -96,6 +96,7 @@ pub fn Searcher.find_next(
   }
 
   proof cursor.first_from(bytes, @pattern, from, selection)
+  proof cursor.all_wrapped_from(bytes, @pattern, from, selection, 0)
   @search_from(text, from, selection, wrap).first()
 }
 
@@ -136,6 +137,7 @@ pub fn Searcher.find_previous(
   }
 
   proof cursor.first_before(bytes, @pattern, before, selection)
+  proof cursor.all_wrapped_before(bytes, @pattern, before, selection, bytes.size + 1)
   @search_before(text, before, selection, wrap).first()
 }
 
@@ -229,9 +231,12 @@ inline fn Searcher.search_from(
   claim result.is_valid() and result.text_size() == selected_size(bytes, selection)
   claim result.remaining()
     == selected(matches_from(bytes, @pattern, from), @pattern.size, selection)
+  claim result.after_wrap()
+    == if wrap { wrapped_from(bytes, @pattern, from, selection) } else { [] }
 
   scope = Scope(selection, text.size())
   proof cursor.forward_from(bytes, @pattern, from, selection, scope)
+  proof cursor.forward_wrap(bytes, @pattern, from, selection, scope, 0)
   Search(text, scope, @pattern, @forward, @grams, scope.passed_forward(from, @pattern.size), wrap)
 }
 
@@ -246,9 +251,12 @@ inline fn Searcher.search_before(
   claim result.is_valid() and result.text_size() == selected_size(bytes, selection)
   claim result.remaining()
     == selected(matches_before(bytes, @pattern, before), @pattern.size, selection)
+  claim result.after_wrap()
+    == if wrap { wrapped_before(bytes, @pattern, before, selection) } else { [] }
 
   scope = Scope(selection, text.size())
   proof cursor.backward_from(bytes, @pattern, before, selection, scope)
+  proof cursor.backward_wrap(bytes, @pattern, before, selection, scope, bytes.size + 1)
   window = scope.passed_backward(before, @pattern.size)
   Search(text, scope, @pattern, @backward, @grams, window, wrap)
 }

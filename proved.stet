@@ -2,7 +2,10 @@
 // as a program would, so that their claims can be proved of it.
 
 import ./gapsearch { GapBuffer, Searcher, Selection }
-import ./search/model { is_selected_match, matches_before, matches_from, selected, selected_size }
+import ./search/model {
+  is_selected_match, is_sooner_before, is_sooner_from, matches_before, matches_from, selected,
+  selected_size, wrapped_before, wrapped_from,
+}
 import ./search/proofs/cursor
 import ./search/proofs/separate
 import ./search/reader { Reader }
@@ -45,6 +48,76 @@ pub fn all_backward(
   proof cursor.all_before(text.contents(), pattern, before, selection)
   searcher = Searcher(pattern)
   searcher.matches_backward(text, before, selection).list()
+}
+
+// Wherever the cursor is, a wrapping pass yields each match once, and then stops. They come in the
+// order that going on from the cursor meets them.
+pub fn all_wrapping(
+  text: GapBuffer,
+  searcher: Searcher,
+  from: Int,
+  selection: Selection?,
+) -> List<Int> {
+  spec bytes = text.contents()
+  claim terminates
+  claim every at: Int {
+    result.has(at) == is_selected_match(bytes, searcher.pattern, selection, at)
+  }
+
+  claim every i in 0..result.size {
+    every j in 0..i { result[j] != result[i] }
+  }
+
+  claim every i in 1..result.size { is_sooner_from(from, result[i - 1], result[i]) }
+
+  proof cursor.all_from(bytes, searcher.pattern, from, selection)
+  proof cursor.all_wrapped_from(bytes, searcher.pattern, from, selection, 0)
+  spec ahead =
+    selected(matches_from(bytes, searcher.pattern, from), searcher.pattern.size, selection)
+  proof cursor.joined(ahead, wrapped_from(bytes, searcher.pattern, from, selection))
+  searcher.wrapping_matches(text, from, selection).list()
+}
+
+pub fn all_wrapping_backward(
+  text: GapBuffer,
+  searcher: Searcher,
+  before: Int,
+  selection: Selection?,
+) -> List<Int> {
+  spec bytes = text.contents()
+  claim terminates
+  claim every at: Int {
+    result.has(at) == is_selected_match(bytes, searcher.pattern, selection, at)
+  }
+
+  claim every i in 0..result.size {
+    every j in 0..i { result[j] != result[i] }
+  }
+
+  claim every i in 1..result.size { is_sooner_before(before, result[i - 1], result[i]) }
+
+  proof cursor.all_before(bytes, searcher.pattern, before, selection)
+  proof cursor.all_wrapped_before(bytes, searcher.pattern, before, selection, bytes.size + 1)
+  spec ahead =
+    selected(matches_before(bytes, searcher.pattern, before), searcher.pattern.size, selection)
+  proof cursor.joined(ahead, wrapped_before(bytes, searcher.pattern, before, selection))
+  searcher.wrapping_matches_backward(text, before, selection).list()
+}
+
+// If a wrapping find says "none", no find gives a match, from any cursor and in either direction.
+pub proof fn none_is_final(
+  text: GapBuffer,
+  searcher: Searcher,
+  selection: Selection?,
+  place: Int,
+  other: Int,
+  wrap: Bool,
+) {
+  claim if searcher.find_next(text, place, selection, wrap: true) is none
+      or searcher.find_previous(text, place, selection, wrap: true) is none {
+    searcher.find_next(text, other, selection, wrap) is none
+      and searcher.find_previous(text, other, selection, wrap) is none
+  }
 }
 
 // Separate matches are real ones, come in order and never share a byte. A match is only left out if
@@ -127,6 +200,27 @@ pub fn examined_after(
   apart.examined()
 }
 
+// A pass that wraps has the same limit, for both of its parts together.
+pub fn examined_after_wrapping(
+  searcher: Searcher,
+  text: GapBuffer,
+  is_forward: Bool,
+  cursor: Int,
+  selection: Selection?,
+  steps: Int,
+) -> Int {
+  claim result <= 5 * selected_size(text.contents(), selection)
+
+  var found = if is_forward {
+    searcher.wrapping_matches(text, cursor, selection)
+  } else {
+    searcher.wrapping_matches_backward(text, cursor, selection)
+  }
+
+  for _ in 0..steps { _ = found.next() }
+  found.examined()
+}
+
 // No kind of search goes around the count. Each only gets the buffer's bytes as spans, and only
 // reads those in the one method whose reads are proved to stay within the limit. A new method that
 // gives out a buffer's bytes needs a line here too.
@@ -135,6 +229,7 @@ pub fn search_every_way(
   edit text: GapBuffer,
   cursor: Int,
   selection: Selection?,
+  wrap: Bool,
 ) {
   claim never uses GapBuffer.get
   claim never uses GapBuffer.list
@@ -142,10 +237,12 @@ pub fn search_every_way(
   claim never uses GapBuffer.after_gap except [Reader.new]
   claim never uses Span.read except [Search.next_batch]
 
-  _ = searcher.find_next(text, cursor, selection)
-  _ = searcher.find_previous(text, cursor, selection)
+  _ = searcher.find_next(text, cursor, selection, wrap)
+  _ = searcher.find_previous(text, cursor, selection, wrap)
   _ = searcher.matches(text, cursor, selection).count()
   _ = searcher.matches_backward(text, cursor, selection).count()
   _ = searcher.matches(text, cursor, selection).separate().count()
+  _ = searcher.wrapping_matches(text, cursor, selection).count()
+  _ = searcher.wrapping_matches_backward(text, cursor, selection).count()
   _ = searcher.replace_all(edit text, "x", selection)
 }

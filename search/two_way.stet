@@ -5,7 +5,7 @@ import ../buffer { GapBuffer }
 import ./batch { Batch, mirror, shift }
 import ./direction { Direction, block_size }
 import ./grams { Grams, min_pattern_size, sample_size }
-import ./model { agrees, begins_at, has_no_match, matches_from, pass_over }
+import ./model { agrees, begins_at, cut_off, has_no_match, matches_from, pass_over }
 import ./plan { Plan, max_skip }
 import ./proofs/moves
 import ./reader { Reader, is_first_difference, max_waste }
@@ -64,10 +64,11 @@ pub type Search {
   sifted: Sifted = Sifted {},
 }
   claim are_prepared(@pattern, @plan, @grams)
-  claim @start + @text_size() <= 1 << 48
+  claim @start + @text.size() <= 1 << 48 and -@first_window <= 1 << 48
   claim if @will_wrap {
     0 < @first_window <= @text.size() - @pattern.size + 1
-      and @reserve == reserve_to_wrap(@first_window, @pattern.size)
+      and plain_reads_per_byte * (@first_window + @pattern.size - 1)
+        <= reads_per_byte * @first_window + @reserve
   }
 
 pub spec fn are_prepared(pattern: [u8], plan: Plan, grams: Grams?) -> Bool {
@@ -192,6 +193,17 @@ pub inline fn Search.new(
       mirror(windows, scope.end - pattern.size)
     }
 
+  spec skipped = matches_from(text, plan.direction.view(pattern), 0).filter(at => at < window)
+  claim result.after_wrap()
+    == if not wrap or scope.is_void {
+      []
+    } else if plan.direction is :forward {
+      shift(skipped, scope.start)
+    } else {
+      mirror(skipped, scope.end - pattern.size)
+    }
+
+  proof cut_off(text, plan.direction.view(pattern), 0, window)
   will_wrap = wrap and window > 0 and not scope.is_void
   Search {
     pattern,
@@ -223,6 +235,7 @@ pub fn Search.wrap_around(edit self) -> Bool {
   claim result or @remaining() == []
 
   if not @will_wrap { return false }
+  proof cut_off(@seen_text(), @seen_pattern(), 0, @first_window)
   passed = @last_window() + 1 - @first_window
   @text.truncate(@plan.direction, @text.size() - passed)
   if @plan.direction is :backward { @start += passed }

@@ -72,6 +72,72 @@ pub proof fn backward_from(
   if before > 0 { backward_from(text, pattern, before - 1, selection, scope) }
 }
 
+// The windows that a search skips at first are the matches that it has to wrap around to. This says
+// so of those from `at` on.
+pub proof fn forward_wrap(
+  text: [u8],
+  pattern: [u8],
+  from: Int,
+  selection: Selection?,
+  scope: Scope,
+  at: Int,
+) {
+  require is_scope_of(scope, text, selection)
+
+  spec place_count = max(scope.end - scope.start - pattern.size + 1, 0)
+  spec first = min(max(from - scope.start, 0), place_count)
+  spec seen = Direction.forward.view(text[scope.start..scope.end])
+  spec windows =
+    matches_from(seen, Direction.forward.view(pattern), min(max(at - scope.start, 0), place_count))
+  spec found = selected(matches_from(text, pattern, at), pattern.size, selection)
+
+  decreases text.size + 1 - at
+
+  claim found.filter(other => other < from)
+    == if scope.is_void { [] } else { shift(windows.filter(other => other < first), scope.start) }
+
+  if at + pattern.size <= text.size {
+    forward_wrap(text, pattern, from, selection, scope, at + 1)
+    prove is_selected_match(text, pattern, selection, at)
+      == (not scope.is_void and appears_at(seen, Direction.forward.view(pattern), at - scope.start))
+  }
+}
+
+// This says so of those before `at`.
+pub proof fn backward_wrap(
+  text: [u8],
+  pattern: [u8],
+  before: Int,
+  selection: Selection?,
+  scope: Scope,
+  at: Int,
+) {
+  require is_scope_of(scope, text, selection)
+
+  spec place_count = max(scope.end - scope.start - pattern.size + 1, 0)
+  spec first = place_count - min(max(before - scope.start, 0), place_count)
+  spec seen = Direction.backward.view(text[scope.start..scope.end])
+  spec window = place_count - min(max(at - scope.start, 0), place_count)
+  spec windows = matches_from(seen, Direction.backward.view(pattern), window)
+  spec found = selected(matches_before(text, pattern, at), pattern.size, selection)
+
+  decreases at
+
+  claim found.filter(other => other >= before)
+    == if scope.is_void {
+      []
+    } else {
+      mirror(windows.filter(other => other < first), scope.end - pattern.size)
+    }
+
+  if at > 0 {
+    backward_wrap(text, pattern, before, selection, scope, at - 1)
+    spec last = scope.end - pattern.size
+    prove is_selected_match(text, pattern, selection, at - 1)
+      == (not scope.is_void and appears_at(seen, Direction.backward.view(pattern), last - (at - 1)))
+  }
+}
+
 // The two lists begin with the nearest match, if there is one.
 pub proof fn first_from(text: [u8], pattern: [u8], from: Int, selection: Selection?) {
   spec first = selected(matches_from(text, pattern, from), pattern.size, selection).first()
@@ -134,4 +200,62 @@ pub proof fn all_before(text: [u8], pattern: [u8], before: Int, selection: Selec
   claim every i in 1..found.size { found[i - 1] > found[i] }
 
   if before > 0 { all_before(text, pattern, before - 1, selection) }
+}
+
+// What a search wraps around to is each match on the other side of its cursor, in order.
+pub proof fn all_wrapped_from(
+  text: [u8],
+  pattern: [u8],
+  from: Int,
+  selection: Selection?,
+  start: Int,
+) {
+  spec found =
+    selected(matches_from(text, pattern, start), pattern.size, selection).filter(at => at < from)
+
+  decreases text.size + 1 - start
+
+  claim every at in found { start <= at < from }
+  claim every at: Int {
+    found.has(at) == (start <= at < from and is_selected_match(text, pattern, selection, at))
+  }
+
+  claim every i in 1..found.size { found[i - 1] < found[i] }
+  claim every at in found { found[0] <= at }
+
+  if start + pattern.size <= text.size {
+    all_wrapped_from(text, pattern, from, selection, start + 1)
+  }
+}
+
+pub proof fn all_wrapped_before(
+  text: [u8],
+  pattern: [u8],
+  before: Int,
+  selection: Selection?,
+  end: Int,
+) {
+  spec found =
+    selected(matches_before(text, pattern, end), pattern.size, selection).filter(at => at >= before)
+
+  decreases end
+
+  claim every at in found { before <= at < end }
+  claim every at: Int {
+    found.has(at) == (before <= at < end and is_selected_match(text, pattern, selection, at))
+  }
+
+  claim every i in 1..found.size { found[i - 1] > found[i] }
+  claim every at in found { found[0] >= at }
+
+  if end > 0 {
+    all_wrapped_before(text, pattern, before, selection, end - 1)
+  }
+}
+
+// A wrapping pass has just the matches of its two parts.
+pub proof fn joined(ahead: [Int], wrapped: [Int]) {
+  claim every at: Int {
+    (ahead + wrapped).has(at) == (ahead.has(at) or wrapped.has(at))
+  }
 }
