@@ -3,8 +3,8 @@
 
 import ./gapsearch { GapBuffer, Searcher, Selection }
 import ./search/model {
-  is_selected_match, is_sooner_before, is_sooner_from, matches_before, matches_from, selected,
-  selected_size, wrapped_before, wrapped_from,
+  has_no_repeat, is_selected_match, is_sooner_before, is_sooner_from, matches_before, matches_from,
+  selected, selected_size, wrapped_before, wrapped_from,
 }
 import ./search/proofs/cursor
 import ./search/proofs/separate
@@ -64,10 +64,7 @@ pub fn all_wrapping(
     result.has(at) == is_selected_match(bytes, searcher.pattern, selection, at)
   }
 
-  claim every i in 0..result.size {
-    every j in 0..i { result[j] != result[i] }
-  }
-
+  claim has_no_repeat(result)
   claim every i in 1..result.size { is_sooner_from(from, result[i - 1], result[i]) }
 
   proof cursor.all_from(bytes, searcher.pattern, from, selection)
@@ -90,10 +87,7 @@ pub fn all_wrapping_backward(
     result.has(at) == is_selected_match(bytes, searcher.pattern, selection, at)
   }
 
-  claim every i in 0..result.size {
-    every j in 0..i { result[j] != result[i] }
-  }
-
+  claim has_no_repeat(result)
   claim every i in 1..result.size { is_sooner_before(before, result[i - 1], result[i]) }
 
   proof cursor.all_before(bytes, searcher.pattern, before, selection)

@@ -82,6 +82,12 @@ pub spec fn is_sooner_before(before: Int, at: Int, other: Int) -> Bool {
   if (at < before) == (other < before) { at > other } else { at < before }
 }
 
+pub spec fn has_no_repeat(matches: [Int]) -> Bool {
+  every i in 0..matches.size {
+    every j in 0..i { matches[j] != matches[i] }
+  }
+}
+
 // How many of the text's bytes are selected.
 pub spec fn selected_size(text: [u8], selection: Selection?) -> Int {
   given = selection else return text.size

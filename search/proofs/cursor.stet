@@ -2,7 +2,7 @@
 
 import ../batch { mirror, shift }
 import ../direction { Direction }
-import ../model { is_selected_match, matches_before, matches_from, selected }
+import ../model { has_no_repeat, is_selected_match, matches_before, matches_from, selected }
 import ../selection { Scope, Selection }
 
 spec fn is_scope_of(scope: Scope, text: [u8], selection: Selection?) -> Bool {
@@ -183,6 +183,7 @@ pub proof fn all_from(text: [u8], pattern: [u8], from: Int, selection: Selection
   }
 
   claim every i in 1..found.size { found[i - 1] < found[i] }
+  claim has_no_repeat(found)
 
   if from + pattern.size <= text.size { all_from(text, pattern, from + 1, selection) }
 }
@@ -198,6 +199,7 @@ pub proof fn all_before(text: [u8], pattern: [u8], before: Int, selection: Selec
   }
 
   claim every i in 1..found.size { found[i - 1] > found[i] }
+  claim has_no_repeat(found)
 
   if before > 0 { all_before(text, pattern, before - 1, selection) }
 }
@@ -221,6 +223,7 @@ pub proof fn all_wrapped_from(
   }
 
   claim every i in 1..found.size { found[i - 1] < found[i] }
+  claim has_no_repeat(found)
   claim every at in found { found[0] <= at }
 
   if start + pattern.size <= text.size {
@@ -246,6 +249,7 @@ pub proof fn all_wrapped_before(
   }
 
   claim every i in 1..found.size { found[i - 1] > found[i] }
+  claim has_no_repeat(found)
   claim every at in found { found[0] >= at }
 
   if end > 0 {
@@ -253,9 +257,14 @@ pub proof fn all_wrapped_before(
   }
 }
 
-// A wrapping pass has just the matches of its two parts.
+// A wrapping pass has just the matches of its two parts, and has none twice.
 pub proof fn joined(ahead: [Int], wrapped: [Int]) {
+  require has_no_repeat(ahead), has_no_repeat(wrapped)
+  require every at in wrapped { not ahead.has(at) }
+
   claim every at: Int {
     (ahead + wrapped).has(at) == (ahead.has(at) or wrapped.has(at))
   }
+
+  claim has_no_repeat(ahead + wrapped)
 }
