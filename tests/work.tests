@@ -97,6 +97,25 @@ test "reaching a match costs in proportion to its distance, and not to the buffe
   }
 }
 
+test "so does reaching one by wrapping around" (seed: u64) {
+  var rng = random.new(seed)
+  sample = awkward_sample(edit rng, 50_000)
+  buffer = with_gap(sample.text, sample.gap, sample.pattern)
+  searcher = Searcher(sample.pattern)
+  allowance = per_text_byte * sample.pattern.size + read_ahead
+
+  // Each cursor is just past the last match in its direction.
+  size = buffer.size()
+  first = searcher.find_next(buffer) else return
+  last = searcher.find_previous(buffer) else panic("there's a first match")
+  limit = per_text_byte * (size - last + first) + allowance
+  var forward = searcher.wrapping_matches(buffer, last + 1)
+  expect forward.next() == first and forward.examined() <= limit
+
+  var backward = searcher.wrapping_matches_backward(buffer, first)
+  expect backward.next() == last and backward.examined() <= limit
+}
+
 test "preparing counts each of its readings of the pattern" {
   // In each direction, a run takes two scans for the cut, the table, the sieve's segment of up to
   // 64 bytes, and one byte for the cycle. A long one is read once more, for its grams.
