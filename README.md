@@ -1,6 +1,6 @@
 # gapsearch
 
-A gap buffer for a hex editor, and a substring searcher that runs over it forwards or backwards, in linear time and constant space, however repetitive the bytes are. It reads both sides of the gap in place. It can keep to a selection, and replace all of a pattern's matches.
+A gap buffer for a hex editor, and a substring searcher that runs over it forwards or backwards, in linear time and constant space, however repetitive the bytes are. It reads both sides of the gap in place. It can keep to a selection, wrap around at the end, and replace all of a pattern's matches.
 
 Add it to your program with `stet add DIR local/gapsearch`, where DIR is this folder.
 
@@ -31,9 +31,10 @@ A match is named by the position of its first byte. Matches may overlap, and an 
 | `matches(buffer, from)` | Yields each match at or after `from`, in rising order, as you ask for them. |
 | `matches_backward(buffer, before)` | Yields each match that starts before `before`, in falling order. |
 | `separate()` | On either of those two iterators, leaves out the matches that overlap. |
+| `wrapping_matches(buffer, from)`, `wrapping_matches_backward(buffer, before)` | Yields every match, beginning at the cursor and carrying on from the far end. |
 | `examined()` | On an iterator, the bytes of the buffer that were looked at so far. On a searcher, the comparisons and lookups that preparing took. |
 
-`from` and `before` may be any number. Leave them out to search the whole buffer. A search doesn't wrap around.
+`from` and `before` may be any number. Leave them out to search the whole buffer. A search only wraps around if it's asked to.
 
 To visit many matches, use an iterator. It remembers what it has read from one match to the next, while a loop of `find_next` reads each match afresh, which is slow where long matches overlap.
 
@@ -53,9 +54,29 @@ fn main() {
   Console.print("{searcher.find_next(buffer, 5, part) is none}")  // true
 }
 ```
-All four searches take a `Selection(start, end)` after the cursor, and then only the matches that are wholly inside it count. The end is excluded, and positions still count from the buffer's start. Start and end may be any numbers: the part outside the buffer is ignored, and a start after the end finds nothing. An empty pattern matches at each of the buffer's positions from start to end, both included. Leave the selection out, or pass `none`, for the whole buffer.
+All the searches take a `Selection(start, end)` after the cursor, and then only the matches that are wholly inside it count. The end is excluded, and positions still count from the buffer's start. Start and end may be any numbers: the part outside the buffer is ignored, and a start after the end finds nothing. An empty pattern matches at each of the buffer's positions from start to end, both included. Leave the selection out, or pass `none`, for the whole buffer.
 
 `separate()` yields the match that the pass would have yielded first, and then each time the nearest one that shares no byte with the last one yielded. So the two directions may differ. An empty pattern still matches once at each position. It takes about as long as the pass would have, since it still goes by the matches that it leaves out.
+
+### Wrapping around
+```stet
+import local/gapsearch { GapBuffer, Searcher, Selection }
+
+fn main() {
+  buffer = GapBuffer("ab-ab-ab".bytes)
+  searcher = Searcher("ab".bytes)
+  if searcher.find_next(buffer, 8, wrap: true) is some(at) { Console.print("{at}") }  // 0
+  if searcher.find_previous(buffer, 0, wrap: true) is some(at) { Console.print("{at}") }  // 6
+  Console.print("{searcher.wrapping_matches(buffer, 3).list()}")  // [3, 6, 0]
+  Console.print("{searcher.wrapping_matches_backward(buffer, 3).list()}")  // [0, 6, 3]
+  Console.print("{searcher.wrapping_matches(buffer, 6, Selection(2, 8)).list()}")  // [6, 3]
+}
+```
+A wrapping pass first yields what it would have without wrapping. Then it carries on in the same direction from the far end, yields the other matches, and stops. With `wrap: true`, a find returns the first match that such a pass would yield, so it only says none if there's no match from any cursor. It has wrapped if `find_next` returns a position before `from`, or `find_previous` one at or after `before`.
+- With a selection, it wraps within the selection, whether or not the cursor is inside it.
+- The last bytes aren't joined to the first, so no match runs off the end and onto the start.
+- An empty pattern matches once at each position.
+- A wrapping pass needs its cursor, and has no `separate()`. Replace all doesn't wrap.
 
 ## Replacing
 ```stet
@@ -95,6 +116,8 @@ It's Crochemore and Perrin's two-way algorithm (search/two_way.stet), with a cri
 
 The search can only get at the buffer's bytes through `Span.read` (search/span.stet), which counts them. A shortcut is only taken if the plain algorithm could still finish within the limit of 5 reads a byte.
 
+A search that wraps reads the bytes just past its cursor in both of its parts, since a match may lie across the cursor. It sets enough of the limit aside for that when it begins.
+
 Replace all (replace.stet) takes turns at searching a stretch of 512 patterns' lengths, and editing its matches. Stretches overlap by less than a pattern, which is why its limit is a little over 5.
 
 ## Speed
@@ -115,8 +138,9 @@ Preparing a short pattern takes about 200 ns, and finding a match a few bytes aw
 ## What's proved and what's tested
 **Proved, for every buffer, gap, pattern, cursor and selection**
 - A search finds exactly what a byte-by-byte search would, in either direction, keeping just the matches that are wholly inside the selection. `find_next` and `find_previous` return the nearest match, and none only if there isn't one. The iterators yield every match once, in order, and nothing else.
+- A wrapping pass yields each match once, in the order described above, and then stops. A wrapping find returns the first of those, and none only if no find would give a match from any cursor.
 - Separate matches are real ones, come in order and never share a byte. A match is only left out if it overlaps one that was yielded before it.
-- A call of `find_next` or `find_previous`, or a whole pass of an iterator, separate or not, examines at most 5 bytes for each selected byte of the buffer, counting all that a vector or a word loads.
+- A call of `find_next` or `find_previous`, or a whole pass of an iterator, separate or not, examines at most 5 bytes for each selected byte of the buffer, counting all that a vector or a word loads. If it wraps, that's for both of its parts together.
 - Preparing counts at most 15 comparisons and lookups for each byte of the pattern.
 - Preparing and searching never panic, and never loop forever.
 - An insert, a delete or an overwrite changes just the bytes that it's asked to, moving the gap changes none, and reading gives the buffer's contents. None of those panics, unless an edit or a move reaches outside the buffer.
@@ -142,6 +166,7 @@ The claims are in gapsearch.stet, replace.stet, buffer.stet and search/matches.s
 - Reaching one match costs in proportion to its distance and the pattern's length, however large the buffer is.
 - Long patterns skip most of a text.
 - Sixteen hostile searches of 100 MB, in each direction, finish within two minutes in all. That includes preparing a pattern of a million bytes.
+- Wrapping's time: in five hostile searches of 100 MB, six wrapping passes and six finds take under ten seconds together.
 - Replace all's time: eleven hostile replacements in 100 MB each finish within ten seconds. So do 100,000 searches, or 100,000 replacements, in small selections of such a buffer.
 
 The tests also compare searches and replacements with plain ones, on every short text of 0s and 1s and on generated awkward samples, and run each shortcut with its credit nearly spent.
