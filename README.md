@@ -138,10 +138,10 @@ Preparing a short pattern takes about 200 ns, and finding a match a few bytes aw
 ## What's proved and what's tested
 **Proved, for every buffer, gap, pattern, cursor and selection**
 - A search finds exactly what a byte-by-byte search would, in either direction, keeping just the matches that are wholly inside the selection. `find_next` and `find_previous` return the nearest match, and none only if there isn't one. The iterators yield every match once, in order, and nothing else.
-- A wrapping pass yields each match once, in the order described above, and then stops. A wrapping find returns the first of those, and none only if no find would give a match from any cursor.
+- A wrapping pass yields each match once, in the order described above, and then stops. A wrapping find returns the first of those, and only says none if there's no match from any cursor.
 - Separate matches are real ones, come in order and never share a byte. A match is only left out if it overlaps one that was yielded before it.
-- A call of `find_next` or `find_previous`, or a whole pass of an iterator, separate or not, examines at most 5 bytes for each selected byte of the buffer, counting all that a vector or a word loads. If it wraps, that's for both of its parts together.
-- Preparing counts at most 15 comparisons and lookups for each byte of the pattern.
+- One find, or one whole pass of any kind, examines at most 5 bytes for each selected byte, even if it wraps. Bytes that are loaded together all count.
+- Preparing reports at most 15 comparisons and lookups for each byte of the pattern.
 - Preparing and searching never panic, and never loop forever.
 - An insert, a delete or an overwrite changes just the bytes that it's asked to, moving the gap changes none, and reading gives the buffer's contents. None of those panics, unless an edit or a move reaches outside the buffer.
 - Replace all leaves exactly what replacing a forward pass's separate matches would, with every other byte in order. Its count, the selection's new end and the gap's position are as described above, and the buffer doesn't grow if nothing is replaced or the lengths are equal.
@@ -151,29 +151,30 @@ The claims are in gapsearch.stet, replace.stet, buffer.stet and search/matches.s
 
 **Enforced by the compiler**
 - Searching can't alter the buffer or move the gap, since it only has read access.
-- Preparing a pattern and searching never allocate memory.
+- Preparing a pattern and searching never allocate memory. That's checked when this package is built as native code, and not in your own program's build or for JavaScript.
 - A search only gets the buffer's bytes through a type that counts each read, and its one counter can't be copied.
 
 **Where the proofs stop**
-- The limit of 5 is on reads of the buffer. It leaves out prefetch hints, which load nothing that the search can see, and it isn't a limit on time. It covers one call or one pass, and not a loop of `find_next`. Bytes count when they're fetched, so testing the same ones again doesn't add to it.
-- A searcher's `examined()` is added up by the code that prepares it. That the sum leaves nothing out is only tested, on a few patterns.
-- Replace all's `examined` is the sum of its searches' counts. That the sum leaves none out is only tested.
-- Running out of memory, when an insert or a replace grows the buffer or `list()` copies it, isn't covered.
+- The limit of 5 is on reads of the buffer, and not on time. A byte counts each time that it's loaded, however often it's then compared, and a prefetch hint doesn't count. The limit doesn't cover a loop of `find_next`.
+- That the `examined` of a searcher, an iterator or replace all leaves nothing out is only tested. So the limits of 15 and 6 are proved just of the numbers that are reported. The limit of 5 is proved of the reads themselves.
+- Running out of memory isn't covered, and ends the program. It can happen when an insert or a replace grows the buffer, or when `list()` makes a list.
 - The proofs assume that Stet's compiler and standard library are right.
 
 **Only tested**
-- Preparing counts at most 12 comparisons and lookups for each byte of the pattern, which is tighter than the 15 that's proved.
+- Preparing reports at most 12 comparisons and lookups for each byte of the pattern, which is tighter than the 15 that's proved.
 - Reaching one match costs in proportion to its distance and the pattern's length, however large the buffer is.
 - Long patterns skip most of a text.
 - Sixteen hostile searches of 100 MB, in each direction, finish within two minutes in all. That includes preparing a pattern of a million bytes.
 - Wrapping's time: in five hostile searches of 100 MB, six wrapping passes and six finds take under ten seconds together.
 - Replace all's time: eleven hostile replacements in 100 MB each finish within ten seconds. So do 100,000 searches, or 100,000 replacements, in small selections of such a buffer.
 
-The tests also compare searches and replacements with plain ones, on every short text of 0s and 1s and on generated awkward samples, and run each shortcut with its credit nearly spent.
+The tests also compare searches and replacements with plain ones, on every short text of 0s and 1s and on generated awkward samples, and run each shortcut when the limit of 5 is nearly used up.
 
 **Checked at run time**
 - That an edit or a move stays inside the buffer, and so does replace all's selection, which mustn't be reversed.
 
-`stet add` still reports some unproved guards, and two loops that may not terminate. It only makes a brief check, which leaves out the claims. Those prove that the loops end, and that no guard fails on a valid call. To prove them again in your own project, run `stet prove deps`.
+**In your own project**
+
+`stet add` reports some unproved guards (checks at run time that could panic), and two loops that may not terminate. That's because it doesn't look at this package's claims, which prove that the loops end, and that no guard fails on a valid call. To prove them again yourself, run `stet prove deps`.
 
 A file that says `must not panic` can't call the searcher, since a release rejects those same guards. Use `must only panic explicitly` there, and put `claim never panics` on your function that searches.
