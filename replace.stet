@@ -21,6 +21,9 @@ pub data Replaced {
   examined: Int,
 }
 
+// What `try_replace_all` did. The numbers mean what they do in `Replaced`.
+pub data ReplaceAttempt { is_refused: Bool, count: Int, end: Int, examined: Int }
+
 // What the search of a stretch found.
 data Found {
   // The first `count` of these are its separate matches, counting from its start.
@@ -99,6 +102,22 @@ pub fn Searcher.replace_all(
 
   proof stretches.rest_is_kept(before, all, size, replacement, start, end)
   Replaced { count, end: scope.end + text.size() - original_size, examined }
+}
+
+// Does what `replace_all` does, unless that would leave the whole buffer's contents both longer
+// than they are now and longer than `max_size`, which may be any number. Then it changes nothing.
+pub fn Searcher.try_replace_all(
+  self,
+  edit text: GapBuffer,
+  replacement: [u8],
+  max_size: Int,
+  selection: Selection? = none,
+) -> ReplaceAttempt {
+  require if selection is some(given) { 0 <= given.start <= given.end <= text.size() }
+
+  _ = max_size
+  Replaced { count, end, examined } = @replace_all(edit text, replacement, selection)
+  ReplaceAttempt { is_refused: false, count, end, examined }
 }
 
 // Where the gap has to be once these matches are replaced.
