@@ -90,3 +90,9 @@ test "replace all only grows the storage for a longer replacement" {
   _ = Searcher(pattern.bytes).replace_all(edit buffer, replacement)
   expect buffer.storage.size == 4000
 }
+
+test "a refused replace all leaves the storage alone" {
+  var buffer = GapBuffer("ab".repeat(2000).bytes)
+  expect Searcher("ab".bytes).try_replace_all(edit buffer, "XYZ", 5999).is_refused
+  expect buffer.storage == "ab".repeat(2000).bytes
+}

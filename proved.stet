@@ -239,4 +239,5 @@ pub fn search_every_way(
   _ = searcher.wrapping_matches(text, cursor, selection).count()
   _ = searcher.wrapping_matches_backward(text, cursor, selection).count()
   _ = searcher.replace_all(edit text, "x", selection)
+  _ = searcher.try_replace_all(edit text, "xy", 100, selection)
 }

@@ -114,10 +114,32 @@ pub fn Searcher.try_replace_all(
   selection: Selection? = none,
 ) -> ReplaceAttempt {
   require if selection is some(given) { 0 <= given.start <= given.end <= text.size() }
+  claim never panics
+  claim terminates
+  spec before = (old text).contents()
+  spec end = if selection is some(given) { given.end } else { before.size }
+  spec all = to_replace(before, @pattern, selection)
+  spec wanted = spliced(before, all, @pattern.size, replacement)
+  claim result.is_refused == (wanted.size > before.size and wanted.size > max_size)
+
+  // It does the whole job, or none of it.
+  spec done = if result.is_refused { [] } else { all }
+  claim text.contents() == if result.is_refused { before } else { wanted }
+  claim has_gap_after(text, old text, done, @pattern.size, replacement)
+  claim result.count == done.size and result.end == end + text.size() - before.size
+  claim 0 <= result.examined <= 11 * selected_size(before, selection)
+
+  // The contents never grow past the largest size.
+  claim text.size() <= max(before.size, max_size)
 
   _ = max_size
-  Replaced { count, end, examined } = @replace_all(edit text, replacement, selection)
-  ReplaceAttempt { is_refused: false, count, end, examined }
+  replaced = @replace_all(edit text, replacement, selection)
+  ReplaceAttempt {
+    is_refused: false,
+    count: replaced.count,
+    end: replaced.end,
+    examined: replaced.examined,
+  }
 }
 
 // Where the gap has to be once these matches are replaced.

@@ -1,7 +1,14 @@
 // Tests replace all when it's given a largest size.
 
 import gapsearch { Searcher, Selection }
-import ./helpers { with_gap }
+import random
+import sim
+import tasks
+import ./helpers { binary_strings, with_gap }
+import ./samples { awkward_sample }
+
+// This is the limit that README.md promises.
+const per_selected_byte = 11
 
 test "a result of exactly the largest size is allowed" {
   var buffer = with_gap("ab-ab-ab", each(0..=8), "ab")
@@ -48,4 +55,61 @@ test "a job that doesn't lengthen the contents is never refused" {
   var buffer = with_gap("ab-ab-ab", each(0..=8), "ab")
   attempt = Searcher(pattern.bytes).try_replace_all(edit buffer, replacement, 0)
   expect not attempt.is_refused and attempt.count == count and buffer.list() == expected
+}
+
+test "a bad selection panics, even if the job would be refused" {
+  sim.allow_panics(1)
+  selection = each(Selection(0, 4), Selection(2, 1), Selection(-1, 2), Selection(4, 4))
+  searcher = Searcher(each("b", "z", "").bytes)
+  expect tasks.isolated(() => {
+    var buffer = with_gap("abc", 1, "z")
+    searcher.try_replace_all(edit buffer, "xy", 0, selection).count
+  }) fails tasks.StopReport { .. }
+}
+
+// Does a job with no largest size, and compares that with the sizes where the answer could change.
+fn check_sizes(searcher: Searcher, text: [u8], gap: Int, replacement: [u8], selection: Selection) {
+  var wanted = with_gap(text, gap, searcher.pattern)
+  replaced = searcher.replace_all(edit wanted, replacement, selection)
+  size = wanted.size()
+  for max_size in [Int.min_value(), text.size - 1, text.size, size - 1, size, Int.max_value()] {
+    var buffer = with_gap(text, gap, searcher.pattern)
+    attempt = searcher.try_replace_all(edit buffer, replacement, max_size, selection)
+    expect attempt.is_refused == (size > text.size and size > max_size)
+    expect attempt.examined <= per_selected_byte * (selection.end - selection.start)
+    if attempt.is_refused {
+      expect buffer.list() == text and buffer.gap_position() == gap
+      expect attempt.count == 0 and attempt.end == selection.end
+      expect attempt.examined >= searcher.pattern.size
+    } else {
+      expect buffer.list() == wanted.list() and buffer.gap_position() == wanted.gap_position()
+      expect attempt.count == replaced.count and attempt.end == replaced.end
+      expect attempt.examined >= replaced.examined
+    }
+  }
+}
+
+test "every short job is refused exactly when it doesn't fit" {
+  replacement = List.filled(each(0, 1, 2, 5), u8(0))
+  for pattern in binary_strings(3) {
+    searcher = Searcher(pattern)
+    for text in binary_strings(5) {
+      for end in 0..=text.size {
+        for start in 0..=end {
+          check_sizes(searcher, text, text.size / 2, replacement, Selection(start, end))
+        }
+      }
+    }
+  }
+}
+
+test "awkward samples are refused exactly when they don't fit" (seed: u64) {
+  var rng = random.new(seed)
+  for _ in 0..3 {
+    sample = awkward_sample(edit rng, 10_000)
+    size = sample.text.size
+    replacement = sample.pattern.repeat(3)[..rng.below(3 * sample.pattern.size + 1)].list()
+    selection = Selection(rng.below(size / 2 + 1), size - rng.below(size / 2 + 1))
+    check_sizes(Searcher(sample.pattern), sample.text, sample.gap, replacement, selection)
+  }
 }
