@@ -13,6 +13,7 @@ None.
 7. No contents can make replace all crawl. Apart from one move of the gap, and growing the buffer as inserts do, its time is in proportion to the selection and the bytes written. It keeps no list of matches, which a fixed batch of positions isn't, and no second copy of the contents.
 8. Wherever the cursor is, a wrapping pass yields each match once, and then stops.
 9. A wrapping find says "none" only if there's no match to be found from any cursor.
+10. Replace all never grows my contents past the largest size that I gave it. It either does the whole job, or refuses and changes nothing, and it never refuses a job that fits.
 
 ## Other rules
 - An insert that doesn't fit in the gap grows the buffer by the inserted bytes plus some spare room. That's twice the last growth, kept between a 1,024th and an eighth of the buffer's size, or 64 bytes if that's more. A delete never gives memory back.

@@ -96,6 +96,30 @@ fn main() {
 - A selection that's reversed or reaches outside the buffer is the caller's mistake, and panics before anything changes.
 - Apart from one move of the gap, and growing the buffer as inserts do, its time is in proportion to the selection and the bytes written. It works in place, and holds at most 512 positions at a time, on the stack.
 
+### Refusing a result that's too long
+**Running out of memory ends the program,** and `replace_all` never refuses a job. If a user chooses the replacement, give a largest size:
+```stet
+import local/gapsearch { GapBuffer, Searcher }
+
+fn main() {
+  var buffer = GapBuffer("ab-ab-ab".bytes)
+  searcher = Searcher("ab".bytes)
+  for max_size in [10, 11] {
+    attempt = searcher.try_replace_all(edit buffer, "XYZ", max_size)
+    if attempt.is_refused {
+      Console.print("that won't fit in {max_size} bytes")  // that won't fit in 10 bytes
+    } else {
+      Console.print(buffer.list().utf8_lossy())  // XYZ-XYZ-XYZ
+    }
+  }
+}
+```
+`try_replace_all(edit buffer, replacement, max_size, selection)` refuses exactly when the result would be both longer than the buffer is now and longer than `max_size`, which may be any number. That counts the whole buffer's contents, even with a selection.
+- A refusal leaves the contents and the gap as they were, and doesn't grow the buffer. It has a `count` of 0 and the selection's old `end`, and `is_refused` tells it from finding no match. A bad selection still panics.
+- Otherwise the contents, the gap, `count` and `end` are the same as with `replace_all`.
+- For a longer replacement it first counts the matches, so it examines **at most 11 bytes for each** that's selected. `examined` has them all, even after a refusal.
+- Running out of memory still ends the program, so choose a size that leaves some over. The size doesn't count the buffer's spare room, and growing can leave about an eighth more than the contents, plus one replacement's length.
+
 ## Editing
 | Call | What it does |
 |-|-|
@@ -146,6 +170,7 @@ Preparing a short pattern takes about 200 ns, and finding a match a few bytes aw
 - An insert, a delete or an overwrite changes just the bytes that it's asked to, moving the gap changes none, and reading gives the buffer's contents. None of those panics, unless an edit or a move reaches outside the buffer.
 - Replace all leaves exactly what replacing a forward pass's separate matches would, with every other byte in order. Its count, the selection's new end and the gap's position are as described above, and the buffer doesn't grow if nothing is replaced or the lengths are equal.
 - Replace all reports at most 6 bytes examined for each selected byte. It never loops forever, and never panics if its selection is valid.
+- Given a largest size, replace all never grows the contents past it, and refuses exactly the jobs that would. A refusal leaves the contents, the gap's position and the buffer's room as they were, with a count of 0 and the old end. Otherwise it does the whole job, as above. Either way it reports at most 11 bytes examined for each selected byte, never loops forever, and never panics if its selection is valid.
 
 The claims are in gapsearch.stet, replace.stet, buffer.stet and search/matches.stet, and those about many calls, such as a whole pass, are in proved.stet. The byte-by-byte search that they refer to is in search/model.stet, and the reasons are in search/proofs/.
 
@@ -156,7 +181,7 @@ The claims are in gapsearch.stet, replace.stet, buffer.stet and search/matches.s
 
 **Where the proofs stop**
 - The limit of 5 is on reads of the buffer, and not on time. A byte counts each time that it's loaded, however often it's then compared, and a prefetch hint doesn't count. The limit doesn't cover a loop of `find_next`.
-- That the `examined` of a searcher, an iterator or replace all leaves nothing out is only tested. So the limits of 15 and 6 are proved just of the numbers that are reported. The limit of 5 is proved of the reads themselves.
+- That the `examined` of a searcher, an iterator or replace all leaves nothing out is only tested. So the limits of 15, 6 and 11 are proved just of the numbers that are reported. The limit of 5 is proved of the reads themselves.
 - Running out of memory isn't covered, and ends the program. It can happen when an insert or a replace grows the buffer, or when `list()` makes a list.
 - The proofs assume that Stet's compiler and standard library are right.
 
@@ -166,7 +191,7 @@ The claims are in gapsearch.stet, replace.stet, buffer.stet and search/matches.s
 - Long patterns skip most of a text.
 - Sixteen hostile searches of 100 MB, in each direction, finish within two minutes in all. That includes preparing a pattern of a million bytes.
 - Wrapping's time: in five hostile searches of 100 MB, six wrapping passes and six finds take under ten seconds together.
-- Replace all's time: eleven hostile replacements in 100 MB each finish within ten seconds. So do 100,000 searches, or 100,000 replacements, in small selections of such a buffer.
+- Replace all's time: eleven hostile replacements in 100 MB each finish within ten seconds. So do 100,000 searches, or 100,000 replacements, in small selections of such a buffer, and three jobs with a largest size, of which two are refused.
 
 The tests also compare searches and replacements with plain ones, on every short text of 0s and 1s and on generated awkward samples, and run each shortcut when the limit of 5 is nearly used up.
 

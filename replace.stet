@@ -132,14 +132,53 @@ pub fn Searcher.try_replace_all(
   // The contents never grow past the largest size.
   claim text.size() <= max(before.size, max_size)
 
-  _ = max_size
+  proof if @pattern.size > 0 { stretches.pass_is_hops(before, @pattern, selection, 0, none) }
+  proof stretches.spliced_size(before, all, @pattern.size, replacement)
+  (is_refused, examined) = @would_outgrow(text, replacement.size, max_size, selection)
+  if is_refused {
+    return ReplaceAttempt { is_refused, count: 0, end: selection?.end else text.size(), examined }
+  }
+
   replaced = @replace_all(edit text, replacement, selection)
   ReplaceAttempt {
-    is_refused: false,
+    is_refused,
     count: replaced.count,
     end: replaced.end,
-    examined: replaced.examined,
+    examined: examined + replaced.examined,
   }
+}
+
+// Whether replacing would lengthen the contents to more than `max_size`, and the bytes examined to
+// find that out. It stops at the first match that there's no room for.
+fn Searcher.would_outgrow(
+  self,
+  text: GapBuffer,
+  replacement_size: Size,
+  max_size: Int,
+  selection: Selection?,
+) -> (Bool, Int) {
+  claim never allocates
+  spec all = to_replace(text.contents(), @pattern, selection)
+  spec new_size = text.size() + all.size * (replacement_size - @pattern.size)
+  claim result.0 == (new_size > max(text.size(), max_size))
+  claim 0 <= result.1 <= 5 * selected_size(text.contents(), selection)
+
+  growth = replacement_size - @pattern.size
+  if growth <= 0 or @pattern.is_empty() { return (false, 0) }
+
+  // This counts matches and not bytes, since the result's size might not fit in an Int.
+  var room = if max_size > text.size() { (max_size - text.size()) / growth } else { 0 }
+  spec excess = all.size - room
+  var pass = @matches(text, selection: selection).separate()
+  while pass.next() is not none {
+    invariant room >= 0 and pass.remaining().size - room == excess
+    decreases room
+
+    if room == 0 { return (true, pass.examined()) }
+    room -= 1
+  }
+
+  (false, pass.examined())
 }
 
 // Where the gap has to be once these matches are replaced.

@@ -30,6 +30,9 @@ fn main() -> u8 {
     replace_hostile("a Fibonacci word", fibonacci_word(size), fibonacci_word(20)),
     replace_hostile("3 random bits", random_bits(edit rng, size), [0, 1, 1]),
     replace_hostile("a random byte", rng.bytes(size), [0x55]),
+    refuse_growth(1_000_000_000),
+    refuse_growth(1000 * size - 1),
+    grow_to_largest_size(),
   ]
 
   if passed.has(false) { 1 } else { 0 }
@@ -123,6 +126,32 @@ fn replace_hostile(name: Str, take text: List<u8>, take pattern: List<u8>) -> Bo
   })
 
   is_counted and has_contents(buffer, expected)
+}
+
+// The result would be a hundred gigabytes.
+fn refuse_growth(max_size: Int) -> Bool {
+  var buffer = split(zeros(size), size / 2)
+  is_refused = timed("refuse to pass {max_size.with_commas()} bytes", () => {
+    attempt = Searcher([0]).try_replace_all(edit buffer, [1; 1000], max_size)
+    attempt.is_refused
+      and attempt.count == 0
+      and attempt.end == size
+      and attempt.examined <= 11 * size
+      and buffer.gap_position() == size / 2
+  })
+
+  is_refused and has_contents(buffer, zeros(size))
+}
+
+fn grow_to_largest_size() -> Bool {
+  var buffer = split(zeros(size), size / 2)
+  max_size = size / 4 * 5
+  is_counted = timed("grow to exactly {max_size.with_commas()} bytes", () => {
+    attempt = Searcher(zeros(4)).try_replace_all(edit buffer, [1; 5], max_size)
+    not attempt.is_refused and attempt.count == size / 4 and attempt.examined <= 11 * size
+  })
+
+  is_counted and has_contents(buffer, List.filled(max_size, u8(1)))
 }
 
 fn split(take text: List<u8>, gap: Int) -> GapBuffer {

@@ -67,6 +67,14 @@ test "a bad selection panics, even if the job would be refused" {
   }) fails tasks.StopReport { .. }
 }
 
+test "it counts the reads of measuring the job, as well as those of doing it" {
+  // A pass over this reads each byte once, and the first of each window once more.
+  var buffer = with_gap("abab", 1, "ab")
+  searcher = Searcher("ab".bytes)
+  expect searcher.try_replace_all(edit buffer, "XYZ", 5).examined == 6
+  expect searcher.try_replace_all(edit buffer, "XYZ", 6).examined == 12
+}
+
 // Does a job with no largest size, and compares that with the sizes where the answer could change.
 fn check_sizes(searcher: Searcher, text: [u8], gap: Int, replacement: [u8], selection: Selection) {
   var wanted = with_gap(text, gap, searcher.pattern)

@@ -124,3 +124,15 @@ pub proof fn rest_is_kept(
     rest_is_kept(text, matches[..matches.size - 1], size, replacement, start, end)
   }
 }
+
+// Each match changes the text's size by the same amount.
+pub proof fn spliced_size(text: [u8], matches: [Int], size: Int, replacement: [u8]) {
+  require size >= 0, are_in_order(matches, size, 0, text.size)
+  decreases matches.size
+  claim spliced(text, matches, size, replacement).size
+    == text.size + matches.size * (replacement.size - size)
+
+  if matches.size > 0 {
+    spliced_size(text, matches[..matches.size - 1], size, replacement)
+  }
+}
