@@ -20,6 +20,41 @@ test "an empty pattern still matches once at each position" {
   expect searcher.matches_backward(buffer, 9, selection).separate().list() == [4, 3, 2]
 }
 
+// Takes these matches from a pass, and only then asks it for separate ones.
+fn separate_after(take pass: Matches, taken: [Int]) -> List<Int> {
+  for at in taken { expect pass.next() == at }
+  pass.separate().list()
+}
+
+test "a separate match doesn't overlap one that was yielded before they were asked for" {
+  searcher = Searcher("aa".bytes)
+  five = with_gap("aaaaa", each(0..=5), "aa")
+  expect separate_after(searcher.matches(five), [0]) == [2]
+  expect separate_after(searcher.matches_backward(five), [3]) == [1]
+
+  seven = with_gap("aaaaaaa", each(0..=7), "aa")
+  expect separate_after(searcher.matches(seven), [0, 1]) == [3, 5]
+  expect separate_after(searcher.matches_backward(seven), [5, 4]) == [2, 0]
+}
+
+test "a pass that's under way only leaves out the matches that overlap" {
+  buffer = with_gap("ababa-aba", each(0..=9), "aba")
+  searcher = Searcher("aba".bytes)
+  expect separate_after(searcher.matches(buffer), [0]) == [6]
+  expect separate_after(searcher.matches_backward(buffer), [6]) == [2]
+  expect separate_after(searcher.matches_backward(buffer), [6, 2]).is_empty()
+
+  var ended = searcher.matches(buffer)
+  while ended.next() is not none {}
+  expect ended.separate().count() == 0
+}
+
+test "an empty pattern goes on from the next position" {
+  buffer = with_gap("abc", each(0..=3), "z")
+  searcher = Searcher([])
+  expect separate_after(searcher.matches(buffer), [0]) == [1, 2, 3]
+}
+
 // Compares a pass's separate matches with the plain ones, and checks its count of reads.
 fn check_separate(take pass: Matches, all: [Int], pattern_size: Int, selected_size: Int) {
   var separate = pass.separate(), found = List<Int>()
