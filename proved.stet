@@ -2,6 +2,7 @@
 // as a program would, so that their claims can be proved of it.
 
 import ./gapsearch { GapBuffer, Searcher, Selection }
+import ./search/direction { Direction }
 import ./search/model {
   has_no_repeat, is_selected_match, is_sooner_before, is_sooner_from, matches_before, matches_from,
   selected, selected_size, wrapped_before, wrapped_from,
@@ -166,6 +167,61 @@ pub fn separate_backward(
   proof cursor.all_before(bytes, pattern, before, selection)
   proof separate.are_nearest(:backward, all, pattern.size, none)
   searcher.matches_backward(text, before, selection).separate().list()
+}
+
+// However many matches a pass yields before it's asked for separate ones, none of those shares a
+// byte with any earlier match, and a match is only left out if it overlaps one that was yielded.
+// This returns what was yielded before the asking, and what was yielded after it.
+pub fn separate_partway(
+  text: GapBuffer,
+  searcher: Searcher,
+  direction: Direction,
+  place: Int,
+  selection: Selection?,
+  steps: Int,
+) -> (List<Int>, List<Int>) {
+  spec bytes = text.contents()
+  spec size = searcher.pattern.size
+  claim terminates
+  claim every at in result.1 {
+    (at >= place) == (direction is :forward)
+      and is_selected_match(bytes, searcher.pattern, selection, at)
+  }
+
+  claim every at in result.1 {
+    every earlier in result.0 { separate.distance(direction, earlier, at) >= max(size, 1) }
+  }
+
+  claim every i in 1..result.1.size {
+    separate.distance(direction, result.1[i - 1], result.1[i]) >= max(size, 1)
+  }
+
+  claim every at: Int {
+    if (at >= place) == (direction is :forward)
+        and is_selected_match(bytes, searcher.pattern, selection, at) {
+      result.0.any(kept => separate.covers(direction, kept, at, size))
+        or result.1.any(kept => separate.covers(direction, kept, at, size))
+    }
+  }
+
+  var pass = if direction is :forward {
+    searcher.matches(text, place, selection)
+  } else {
+    searcher.matches_backward(text, place, selection)
+  }
+
+  spec all = pass.remaining()
+  proof cursor.all_from(bytes, searcher.pattern, place, selection)
+  proof cursor.all_before(bytes, searcher.pattern, place, selection)
+  var taken = List<Int>()
+  for _ in 0..steps {
+    invariant taken + pass.remaining() == all
+
+    if pass.next() is some(at) { taken.push(at) }
+  }
+
+  proof separate.are_nearest_after(direction, all, taken, pass.remaining(), size)
+  (taken, pass.separate().list())
 }
 
 // No contents can make a pass crawl, in either direction, wherever it starts or stops.

@@ -98,3 +98,47 @@ test "the separate matches of awkward samples agree with a plain search" (seed: 
     )
   }
 }
+
+// After some steps, a separate pass has to yield just the matches that overlap no earlier one.
+fn check_partway(take pass: Matches, all: [Int], steps: Int, pattern_size: Int) {
+  var yielded = all[..steps].list()
+  for at in all[steps..] {
+    if yielded.all(earlier => (at - earlier).abs() >= pattern_size) { yielded.push(at) }
+  }
+
+  expect separate_after(pass, all[..steps]) == yielded[steps..]
+}
+
+test "every short pass can be asked for separate matches at any point" {
+  for pattern in binary_strings(4) {
+    searcher = Searcher(pattern)
+    for text in binary_strings(8) {
+      buffer = with_gap(text, text.size / 2, pattern)
+      all = plain_matches(text, pattern)
+      for steps in 0..=all.size {
+        check_partway(searcher.matches(buffer), all, steps, pattern.size)
+        check_partway(searcher.matches_backward(buffer), all.reversed(), steps, pattern.size)
+      }
+    }
+  }
+}
+
+test "a pass over an awkward sample can be asked for separate matches at any point" (seed: u64) {
+  var rng = random.new(seed)
+  for _ in 0..10 {
+    sample = awkward_sample(edit rng, 2000)
+    buffer = with_gap(sample.text, sample.gap, sample.pattern)
+    (searcher, size) = (Searcher(sample.pattern), sample.pattern.size)
+    selection =
+      Selection(rng.below(sample.gap + 1), sample.gap + rng.below(buffer.size() - sample.gap + 1))
+    all = plain_selected(sample.text, sample.pattern, selection)
+    steps = rng.below(all.size + 1)
+    check_partway(searcher.matches(buffer, selection: selection), all, steps, size)
+    check_partway(
+      searcher.matches_backward(buffer, selection: selection),
+      all.reversed(),
+      steps,
+      size,
+    )
+  }
+}

@@ -36,3 +36,41 @@ pub proof fn are_nearest(direction: Direction, matches: [Int], size: Int, last: 
     are_nearest(direction, matches[1..], size, matches[0])
   }
 }
+
+// The same holds of the rest of a pass, since a match that's clear of the last one taken is clear
+// of them all.
+pub proof fn are_nearest_after(
+  direction: Direction,
+  matches: [Int],
+  taken: [Int],
+  rest: [Int],
+  size: Int,
+) {
+  require size >= 0,
+    matches == taken + rest,
+    every i in 1..matches.size { distance(direction, matches[i - 1], matches[i]) > 0 }
+
+  spec kept = separated(rest, size, taken.last())
+
+  claim every at in kept { matches.has(at) }
+  claim every at in kept {
+    every earlier in taken { distance(direction, earlier, at) >= max(size, 1) }
+  }
+
+  claim every i in 1..kept.size { distance(direction, kept[i - 1], kept[i]) >= max(size, 1) }
+  claim every at in matches {
+    taken.any(other => covers(direction, other, at, size))
+      or kept.any(other => covers(direction, other, at, size))
+  }
+
+  last_is_farthest(direction, taken)
+  are_nearest(direction, rest, size, taken.last())
+}
+
+proof fn last_is_farthest(direction: Direction, matches: [Int]) {
+  require every i in 1..matches.size { distance(direction, matches[i - 1], matches[i]) > 0 }
+  decreases matches.size
+  claim every at in matches { distance(direction, at, matches[matches.size - 1]) >= 0 }
+
+  if matches.size > 0 { last_is_farthest(direction, matches[..matches.size - 1]) }
+}
