@@ -14,6 +14,7 @@ None.
 8. Wherever the cursor is, a wrapping pass yields each match once, and then stops.
 9. A wrapping find says "none" only if there's no match to be found from any cursor.
 10. Replace all never grows my contents past the largest size that I gave it. It either does the whole job, or refuses and changes nothing, and it never refuses a job that fits.
+11. A separate match shares no byte with any match that its pass yielded earlier, whenever I asked for separate ones. A match is left out only if it overlaps one that was yielded.
 
 ## Other rules
 - An insert that doesn't fit in the gap grows the buffer by the inserted bytes plus some spare room. That's twice the last growth, kept between a 1,024th and an eighth of the buffer's size, or 64 bytes if that's more. A delete never gives memory back.

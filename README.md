@@ -56,7 +56,7 @@ fn main() {
 ```
 All the searches take a `Selection(start, end)` after the cursor, and then only the matches that are wholly inside it count. The end is excluded, and positions still count from the buffer's start. Start and end may be any numbers: the part outside the buffer is ignored, and a start after the end finds nothing. An empty pattern matches at each of the buffer's positions from start to end, both included. Leave the selection out, or pass `none`, for the whole buffer.
 
-`separate()` yields the match that the pass would have yielded first, and then each time the nearest one that shares no byte with the last one yielded. So the two directions may differ. An empty pattern still matches once at each position. It takes about as long as the pass would have, since it still goes by the matches that it leaves out.
+`separate()` yields each time the nearest match that shares no byte with the last one that the pass yielded, so the two directions may differ. You can ask for it partway through a pass: in `aaaaa`, once `aa` has been yielded at 0, the only separate match is at 2. An empty pattern still matches once at each position. It takes about as long as the pass would have, since it still goes by the matches that it leaves out.
 
 ### Wrapping around
 ```stet
@@ -163,7 +163,7 @@ Preparing a short pattern takes about 200 ns, and finding a match a few bytes aw
 **Proved, for every buffer, gap, pattern, cursor and selection**
 - A search finds exactly what a byte-by-byte search would, in either direction, keeping just the matches that are wholly inside the selection. `find_next` and `find_previous` return the nearest match, and none only if there isn't one. The iterators yield every match once, in order, and nothing else.
 - A wrapping pass yields each match once, in the order described above, and then stops. A wrapping find returns the first of those, and only says none if there's no match from any cursor.
-- Separate matches are real ones, come in order and never share a byte. A match is only left out if it overlaps one that was yielded before it.
+- Separate matches are real ones, come in order and never share a byte. Nor do they share one with any match that the pass yielded before it was asked for them. A match is only left out if it overlaps one that was yielded before it.
 - One find, or one whole pass of any kind, examines at most 5 bytes for each selected byte, even if it wraps. Bytes that are loaded together all count.
 - Preparing reports at most 15 comparisons and lookups for each byte of the pattern.
 - Preparing and searching never panic, and never loop forever.

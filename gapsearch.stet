@@ -156,7 +156,7 @@ pub fn Searcher.matches(
   claim result.remaining()
     == selected(matches_from(bytes, @pattern, from), @pattern.size, selection)
   claim result.text_size() == selected_size(bytes, selection)
-  claim result.pattern_size() == @pattern.size
+  claim result.pattern_size() == @pattern.size and result.last_yielded() is none
   claim Tally.new.calls.size <= 1
 
   matches.of(@search_from(text, from, selection))
@@ -176,7 +176,7 @@ pub fn Searcher.matches_backward(
   claim result.remaining()
     == selected(matches_before(bytes, @pattern, before), @pattern.size, selection)
   claim result.text_size() == selected_size(bytes, selection)
-  claim result.pattern_size() == @pattern.size
+  claim result.pattern_size() == @pattern.size and result.last_yielded() is none
   claim Tally.new.calls.size <= 1
 
   matches.of(@search_before(text, before, selection))

@@ -216,6 +216,7 @@ pub fn separate_partway(
   var taken = List<Int>()
   for _ in 0..steps {
     invariant taken + pass.remaining() == all
+    invariant pass.last_yielded() == taken.last() or pass.remaining() == []
 
     if pass.next() is some(at) { taken.push(at) }
   }

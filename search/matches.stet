@@ -1,6 +1,7 @@
 import masks
 import ./batch { RunLength, Step, bit_list, run_list }
 import ./model { separated }
+import ./proofs/taken { is_rest_of, take_lowest }
 import ./two_way { Search }
 
 // A search in progress, which yields the position of each match's first byte. It borrows the buffer
@@ -13,8 +14,13 @@ pub type Matches {
   step: Step = 0,
   count: RunLength = 0,
   bits: u64 = 0,
+
+  // What `bits` was when the batch came, or none before the first.
+  batch_bits: u64? = none,
 }
   claim @search.is_valid() and (@count == 0 or @bits == 0)
+  claim @count == 0 or @batch_bits == 0
+  claim @bits == 0 or @batch_bits is some(all) and is_rest_of(@bits, all)
 
 // The matches that it has yet to yield, in order.
 pub spec fn Matches.remaining(self) -> [Int] {
@@ -26,10 +32,13 @@ pub spec fn Matches.text_size(self) -> Int { @search.text_size() }
 
 pub spec fn Matches.pattern_size(self) -> Int { @search.pattern.size }
 
+// The last match that it yielded, if any. This means nothing once `next` has returned none.
+pub spec fn Matches.last_yielded(self) -> Int? { @last_from_batch() }
+
 pub fn of(take search: Search) -> Matches {
   proved require search.is_valid()
   claim result.remaining() == search.remaining() and result.text_size() == search.text_size()
-  claim result.pattern_size() == search.pattern.size
+  claim result.pattern_size() == search.pattern.size and result.last_yielded() is none
 
   Matches { search }
 }
@@ -47,15 +56,17 @@ pub Matches is Iterator {
       (old self).remaining() == [] and @remaining() == []
     }
 
-    claim if result is some(at) { is_small(at) }
+    claim result is none or @last_yielded() == result
 
     if @count == 0 {
       if @bits == 0 {
         batch = @search.next_batch()
         (@origin, @step, @count, @bits) = (batch.origin, batch.step, batch.count, batch.bits)
+        @batch_bits = batch.bits
       }
 
       if @bits != 0 {
+        proof if @batch_bits is some(all) { take_lowest(@bits, all) }
         bit = masks.first_set_bit(@bits)
         @bits = masks.clear_first_set_bit(@bits)
         return @origin + @step * bit
@@ -81,22 +92,28 @@ inline fn Matches.next_in_run(edit self) -> Int {
   @origin - @step * @count
 }
 
+// This is worked out when it's needed, since storing each match would slow every pass.
+fn Matches.last_from_batch(self) -> Int? {
+  yielded = (try @batch_bits) ^ @bits
+  @origin + @step * if yielded == 0 { -@count } else { 63 - yielded.leading_zeros() }
+}
+
 // A pass that leaves out each match which overlaps the last one that it yielded. It's a type of its
 // own so that an ordinary pass doesn't pay for that test.
-pub type SeparateMatches { all: Matches, last: Int? = none }
-  claim if @last is some(at) { is_small(at) }
+pub type SeparateMatches { all: Matches, last: Position? }
 
 // The distance between two such positions can't overflow.
-spec fn is_small(at: Int) -> Bool { at.abs() <= 1 << 57 }
+type Position = Int where -(1 << 57) <= it <= 1 << 57
 
-// Turns the rest of this pass into one whose matches don't overlap. It examines the same bytes.
+// Turns the rest of this pass into one whose matches overlap neither each other nor any that it has
+// already yielded. It examines the same bytes.
 pub fn Matches.separate(take self) -> SeparateMatches {
   claim never allocates
   claim never panics
-  claim result.remaining() == separated(@remaining(), @pattern_size(), none)
+  claim result.remaining() == separated(@remaining(), @pattern_size(), @last_yielded())
   claim result.text_size() == @text_size()
 
-  SeparateMatches { all: self }
+  SeparateMatches { last: @last_from_batch(), all: self }
 }
 
 pub spec fn SeparateMatches.remaining(self) -> [Int] {
