@@ -10,7 +10,7 @@ None.
 4. Searching uses one core, never allocates, and needs only constant extra space, however large the buffer or the pattern.
 5. An edit changes just the bytes that I asked it to, and moving the gap changes none.
 6. Replace all leaves exactly what replacing the separate matches from left to right would, wherever the gap is, and every byte outside them survives in order.
-7. No contents can make replace all crawl. Apart from one move of the gap, and growing the buffer as inserts do, its time is in proportion to the selection and the bytes written. It keeps no list of matches, which a fixed batch of positions isn't, and no second copy of the contents.
+7. No contents can make replace all crawl. Apart from one move of the gap, and growing the buffer as inserts do, its time is in proportion to the selection and the bytes written. It keeps no list of matches, which a fixed batch of positions isn't, and in native code no second copy of the contents. In JavaScript and Wasm, growing the buffer by an insert or a replace may copy it, and need about twice its memory.
 8. Wherever the cursor is, a wrapping pass yields each match once, and then stops.
 9. A wrapping find says "none" only if there's no match to be found from any cursor.
 10. Replace all never grows my contents past the largest size that I gave it. It either does the whole job, or refuses and changes nothing, and it never refuses a job that fits.

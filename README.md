@@ -94,7 +94,8 @@ fn main() {
 - It returns the `count` that it replaced, the selection's new `end`, and the bytes that it `examined` to find them. That's **at most 6 for each byte** that the selection had. Moving and writing bytes don't count as examining them.
 - If nothing is replaced, or the two lengths are equal, the gap stays where it is and the buffer doesn't grow. Otherwise the gap ends up just after the last replacement.
 - A selection that's reversed or reaches outside the buffer is the caller's mistake, and panics before anything changes.
-- Apart from one move of the gap, and growing the buffer as inserts do, its time is in proportion to the selection and the bytes written. It works in place, and holds at most 512 positions at a time, on the stack.
+- Apart from one move of the gap, and growing the buffer as inserts do, its time is in proportion to the selection and the bytes written. It holds at most 512 positions at a time, on the stack.
+- In native code it works in place, with no second copy of the contents. **In JavaScript and Wasm, growing the buffer by an insert or a replace may copy it, and need about twice its memory.**
 
 ### Refusing a result that's too long
 **Running out of memory ends the program,** and `replace_all` never refuses a job. If a user chooses the replacement, give a largest size:
@@ -118,7 +119,7 @@ fn main() {
 - A refusal leaves the contents and the gap as they were, and doesn't grow the buffer. It has a `count` of 0 and the selection's old `end`, and `is_refused` tells it from finding no match. A bad selection still panics.
 - Otherwise the contents, the gap, `count` and `end` are the same as with `replace_all`.
 - For a longer replacement it first counts the matches, so it examines **at most 11 bytes for each** that's selected. `examined` has them all, even after a refusal.
-- Running out of memory still ends the program, so choose a size that leaves some over. The size doesn't count the buffer's spare room, and growing can leave about an eighth more than the contents, plus one replacement's length.
+- Running out of memory still ends the program, so choose a size that leaves some over. The size doesn't count the buffer's spare room, and growing can leave about an eighth more than the contents, plus one replacement's length. In JavaScript and Wasm, allow about twice the memory, since growing may copy the buffer.
 
 ## Editing
 | Call | What it does |
@@ -130,7 +131,7 @@ fn main() {
 | `size()`, `get(at)`, `list()` | Returns the size, one byte or none, or a copy of the contents. |
 | `before_gap()`, `after_gap()` | Lends the two sides without copying, as for saving them. |
 
-An edit or a move that reaches outside the buffer is the caller's mistake, and panics.
+An edit or a move that reaches outside the buffer is the caller's mistake, and panics. In JavaScript and Wasm, an insert that grows the buffer may copy it, and need about twice its memory.
 
 ## How it works
 It's Crochemore and Perrin's two-way algorithm (search/two_way.stet), with a critical cut and a period (search/cut.stet) and a bad-byte table (search/plan.stet) for each direction. Besides skipping by that table, it takes three shortcuts:
