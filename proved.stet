@@ -215,6 +215,7 @@ pub fn separate_partway(
   proof cursor.all_before(bytes, searcher.pattern, place, selection)
   var taken = List<Int>()
   for _ in 0..steps {
+    // What has been taken is the start of the whole pass.
     invariant taken + pass.remaining() == all
     invariant pass.last_yielded() == taken.last() or pass.remaining() == []
 
