@@ -60,6 +60,28 @@ test "a search leaves the bytes and the gap as they were" {
   expect buffer.before_gap() == "aba" and buffer.after_gap() == "baba"
 }
 
+test "a searcher can be kept across edits" {
+  var buffer = with_gap("ab-ab", each(0..=5), "ab")
+  searcher = Searcher("ab".bytes)
+  expect searcher.matches(buffer).list() == [0, 3]
+  buffer.insert(2, "ab")
+  expect searcher.matches(buffer).list() == [0, 2, 5]
+  buffer.overwrite(3, "x")
+  expect searcher.matches(buffer).list() == [0, 5]
+  buffer.delete(3, 2)
+  expect buffer.list() == "abaab" and searcher.matches(buffer).list() == [0, 3]
+}
+
+test "two passes of one searcher can take turns" {
+  buffer = with_gap("aaaa", each(0..=4), "aa")
+  searcher = Searcher("aa".bytes)
+  var forward = searcher.matches(buffer), backward = searcher.matches_backward(buffer)
+  expect forward.next() == 0 and backward.next() == 2
+  expect forward.next() == 1 and backward.next() == 1
+  expect forward.next() == 2 and backward.next() == 0
+  expect forward.next() is none and backward.next() is none
+}
+
 // Compares each kind of search from a cursor with the plain one's matches.
 fn check_searches(searcher: Searcher, buffer: GapBuffer, expected: [Int], cursor: Int) {
   later = expected.filter(at => at >= cursor)

@@ -57,6 +57,20 @@ test "a job that doesn't lengthen the contents is never refused" {
   expect not attempt.is_refused and attempt.count == count and buffer.list() == expected
 }
 
+test "a job in an empty buffer is never refused" {
+  var buffer = with_gap("", 0, each("", "a"))
+  attempt = Searcher("a".bytes).try_replace_all(edit buffer, "bb", -1)
+  expect not attempt.is_refused and (attempt.count, attempt.end, attempt.examined) == (0, 0, 0)
+}
+
+test "nor is one in an empty selection" {
+  gap = each(0..=4)
+  var buffer = with_gap("abab", gap, "ab")
+  attempt = Searcher("ab".bytes).try_replace_all(edit buffer, "XYZ", 0, Selection(2, 2))
+  expect not attempt.is_refused and (attempt.count, attempt.end, attempt.examined) == (0, 2, 0)
+  expect buffer.list() == "abab" and buffer.gap_position() == gap
+}
+
 test "a bad selection panics, even if the job would be refused" {
   sim.allow_panics(1)
   selection = each(Selection(0, 4), Selection(2, 1), Selection(-1, 2), Selection(4, 4))

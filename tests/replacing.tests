@@ -32,6 +32,26 @@ test "one of another length moves the gap and the selection's end" {
   expect buffer.list() == "ab-Z-Z-ab" and buffer.gap_position() == 6
 }
 
+test "the end that's returned can be used to undo the replacing" {
+  var buffer = with_gap("ab-ab-ab-ab", each(0..=11), "ab")
+  expect Searcher("ab".bytes).replace_all(edit buffer, "XYZ", Selection(1, 10)).end == 12
+  undone = Searcher("XYZ".bytes).replace_all(edit buffer, "ab", Selection(1, 12))
+  expect undone.count == 2 and undone.end == 10
+  expect buffer.list() == "ab-ab-ab-ab" and buffer.gap_position() == 8
+}
+
+test "an editor's Replace button finds with wrapping, replaces that match and goes on" {
+  var buffer = with_gap("ab-ab-ab", each(0..=8), "ab"), cursor = 4
+  searcher = Searcher("ab".bytes)
+  for at in [6, 0, 2] {
+    expect searcher.find_next(buffer, cursor, wrap: true) == at
+    cursor = searcher.replace_all(edit buffer, "Z", Selection(at, at + 2)).end
+  }
+
+  expect searcher.find_next(buffer, cursor, wrap: true) is none
+  expect buffer.list() == "Z-Z-Z" and buffer.gap_position() == 3
+}
+
 test "an absent or empty pattern replaces nothing" {
   var buffer = with_gap("abc", 1, "z")
   replaced = Searcher(each("z", "").bytes).replace_all(edit buffer, "xy")

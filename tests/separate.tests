@@ -49,6 +49,25 @@ test "a pass that's under way only leaves out the matches that overlap" {
   expect ended.separate().count() == 0
 }
 
+test "a pass that's under way keeps to its selection" {
+  buffer = with_gap("aaaaaaaaaa", each(0..=10), "aaa")
+  searcher = Searcher("aaa".bytes)
+  selection = Selection(1, 9)
+  expect separate_after(searcher.matches(buffer, 2, selection), [2]) == [5]
+  expect separate_after(searcher.matches(buffer, 4, selection), [4]).is_empty()
+  expect separate_after(searcher.matches_backward(buffer, 7, selection), [6]) == [3]
+}
+
+test "separate matches can be asked for in the middle of a long run" {
+  gap = each(0, 1, 2048, 4997, 4998, 4999, 5000, 5001, 5002, 5003, 9999, 10_000)
+  buffer = with_gap("a".repeat(10_000), gap, "aaa")
+  searcher = Searcher("aaa".bytes)
+  expect separate_after(searcher.matches(buffer), List.filled_by(5000, i => i))
+    == List.filled_by(1666, i => 5002 + 3 * i)
+  expect separate_after(searcher.matches_backward(buffer), List.filled_by(5000, i => 9997 - i))
+    == List.filled_by(1666, i => 4995 - 3 * i)
+}
+
 test "an empty pattern goes on from the next position" {
   buffer = with_gap("abc", each(0..=3), "z")
   searcher = Searcher([])

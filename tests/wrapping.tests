@@ -59,6 +59,13 @@ test "an empty pattern wraps, once at each position" {
   expect searcher.wrapping_matches_backward(buffer, 2).list() == [1, 0, 3, 2]
 }
 
+test "an empty pattern wraps to an empty buffer's one position" {
+  buffer = with_gap("", 0, each("", "a"))
+  searcher = Searcher([])
+  expect searcher.wrapping_matches(buffer, 5).list() == [0]
+  expect searcher.wrapping_matches_backward(buffer, 5).list() == [0]
+}
+
 test "a pass counts the reads of both of its parts" {
   // Every byte is a match, so each has to be read.
   buffer = with_gap("aaaaaaaa", 5, "a")
