@@ -1,16 +1,11 @@
-fn split_at(text: [u8], gap: Int) -> GapBuffer {
-  var buffer = GapBuffer(text)
-  buffer.insert(gap, [0])
-  buffer.delete(gap, 1)
-  buffer
-}
+import ../tests/helpers { with_gap }
 
 test "a difference is found at any offset, on either side of the gap" {
   direction = each(Direction.all)
   size = each(34, 150)
   text = List.filled_by(size + 6, i => u8(i))
   for gap in 0..=text.size {
-    buffer = split_at(text, gap)
+    buffer = with_gap(text, gap, [0])
     for flaw in 2..=size {
       var pattern = text[3..size + 3].list()
       if flaw < size {
@@ -30,7 +25,7 @@ test "a difference is found at any offset, on either side of the gap" {
 
 test "sifting counts both probes of each window, and stops at the gap" {
   direction = each(Direction.all)
-  buffer = split_at(List.filled(400, u8(0)), 200)
+  buffer = with_gap(List.filled(400, u8(0)), 200, [0])
   sieve = Sieve([1, 0, 0], direction, 1)
   var reader = Reader(buffer, 0, 400, direction), sifted = Sifted {}
   limits = Limits { windows: 200, reach: 0, credit: 1000 }

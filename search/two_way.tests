@@ -1,6 +1,7 @@
 // Ordinary searches seldom run out of credit, so these tests spend it first, and then check that
 // each shortcut keeps to what's left.
 
+import ../tests/limits { search_limit }
 import ./grams
 
 // A search that has come this far may read ahead.
@@ -86,6 +87,6 @@ test "a search that has spent all that it may can still wrap within the limit" {
       count += batch.count + batch.bits.count_ones()
     }
 
-    expect count == first and search.examined() <= 5 * buffer.size()
+    expect count == first and search.examined() <= search_limit * buffer.size()
   }
 }

@@ -5,10 +5,8 @@ import random
 import sim
 import tasks
 import ./helpers { binary_strings, with_gap }
+import ./limits { try_replace_limit }
 import ./samples { awkward_sample }
-
-// This is the limit that README.md promises.
-const per_selected_byte = 11
 
 test "a result of exactly the largest size is allowed" {
   var buffer = with_gap("ab-ab-ab", each(0..=8), "ab")
@@ -98,7 +96,7 @@ fn check_sizes(searcher: Searcher, text: [u8], gap: Int, replacement: [u8], sele
     var buffer = with_gap(text, gap, searcher.pattern)
     attempt = searcher.try_replace_all(edit buffer, replacement, max_size, selection)
     expect attempt.is_refused == (size > text.size and size > max_size)
-    expect attempt.examined <= per_selected_byte * (selection.end - selection.start)
+    expect attempt.examined <= try_replace_limit * (selection.end - selection.start)
     if attempt.is_refused {
       expect buffer.list() == text and buffer.gap_position() == gap
       expect attempt.count == 0 and attempt.end == selection.end
@@ -129,9 +127,8 @@ test "awkward samples are refused exactly when they don't fit" (seed: u64) {
   var rng = random.new(seed)
   for _ in 0..3 {
     sample = awkward_sample(edit rng, 10_000)
-    size = sample.text.size
     replacement = sample.pattern.repeat(3)[..rng.below(3 * sample.pattern.size + 1)].list()
-    selection = Selection(rng.below(size / 2 + 1), size - rng.below(size / 2 + 1))
+    selection = sample.selection_around_middle(edit rng)
     check_sizes(Searcher(sample.pattern), sample.text, sample.gap, replacement, selection)
   }
 }

@@ -3,10 +3,8 @@ import random
 import sim
 import tasks
 import ./helpers { binary_strings, plain_selected, plain_separate, with_gap }
-import ./samples { awkward_sample }
-
-// This is the limit that README.md promises.
-const per_selected_byte = 6
+import ./limits { replace_limit }
+import ./samples { awkward_sample, costly_sample }
 
 test "a match that the replacing creates is left alone" {
   var longer = with_gap("aaaaa", each(0..=5), "aa")
@@ -100,7 +98,7 @@ fn check_replace(
     == if matches.is_empty() or replacement.size == size { gap } else { written.size }
   expect matches.size * size
     <= replaced.examined
-    <= per_selected_byte * (selection.end - selection.start)
+    <= replace_limit * (selection.end - selection.start)
 }
 
 test "every short text, pattern, gap and selection agrees with a plain replace" {
@@ -123,7 +121,6 @@ test "awkward samples agree with a plain replace" (seed: u64) {
   var rng = random.new(seed)
   for _ in 0..5 {
     sample = awkward_sample(edit rng, 20_000)
-    size = sample.text.size
 
     // The replacement is made of the pattern's own bytes, so it often creates matches.
     length = if rng.chance(0.3) {
@@ -133,8 +130,7 @@ test "awkward samples agree with a plain replace" (seed: u64) {
     }
 
     replacement = sample.pattern.repeat(4)[rng.below(2)..][..length].list()
-    start = rng.below(size / 2 + 1)
-    selection = Selection(start, size - rng.below(size / 2 + 1))
+    selection = sample.selection_around_middle(edit rng)
     check_replace(Searcher(sample.pattern), sample.text, sample.gap, replacement, selection)
   }
 }
@@ -169,9 +165,6 @@ test "it counts the reads of every stretch" {
 }
 
 test "contents that spend nearly all of a search's credit stay within the limit" {
-  unit: List<u8> = [7, 12, 8, 4, 6, 4, 2, 13, 17, 7, 11, 14, 12, 10, 12, 15]
-  text = List.filled_by(200_000, i => unit[i % unit.size])
-  var pattern = text[..149].list()
-  pattern[64] = 12
-  check_replace(Searcher(pattern), text, 0, "", Selection(0, text.size))
+  sample = costly_sample(200_000)
+  check_replace(Searcher(sample.pattern), sample.text, sample.gap, "", Selection(0, 200_000))
 }

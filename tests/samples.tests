@@ -1,5 +1,6 @@
-// Awkward texts and patterns, made from a seed.
+// Awkward texts, patterns and selections.
 
+import gapsearch { Selection }
 import random { Rng }
 
 pub data Sample { text: List<u8>, pattern: List<u8>, gap: Int }
@@ -25,6 +26,31 @@ pub fn awkward_sample(edit rng: Rng, max_size: Int) -> Sample {
   if rng.chance(0.1) { pattern[rng.below(size)] = any_byte(edit rng) }
   gap = if rng.chance(0.5) { at + rng.below(size + 1) } else { rng.below(text.size + 1) }
   Sample { text, pattern, gap }
+}
+
+// A search of this spends nearly all of its credit, since the sieve keeps passing windows that
+// differ at one byte. A generated search found it.
+pub fn costly_sample(size: Int) -> Sample {
+  unit: List<u8> = [7, 12, 8, 4, 6, 4, 2, 13, 17, 7, 11, 14, 12, 10, 12, 15]
+  text = List.filled_by(size, i => unit[i % unit.size])
+  var pattern = text[..149].list()
+  pattern[64] = 12
+  Sample { text, pattern, gap: 0 }
+}
+
+// It starts anywhere in the text, and often reaches past its end.
+pub fn Sample.selection_from_anywhere(self, edit rng: Rng) -> Selection {
+  start = rng.below(@text.size + 1)
+  Selection(start, start + rng.below(@text.size + 1))
+}
+
+pub fn Sample.selection_around_gap(self, edit rng: Rng) -> Selection {
+  Selection(rng.below(@gap + 1), @gap + rng.below(@text.size - @gap + 1))
+}
+
+pub fn Sample.selection_around_middle(self, edit rng: Rng) -> Selection {
+  half = @text.size / 2
+  Selection(rng.below(half + 1), @text.size - rng.below(half + 1))
 }
 
 fn awkward_text(edit rng: Rng, size: Int) -> List<u8> {

@@ -1,6 +1,6 @@
-import gapsearch { GapBuffer, Matches, Searcher, Selection }
+import gapsearch { GapBuffer, Searcher, Selection }
 import random
-import ./helpers { binary_strings, plain_selected, with_gap }
+import ./helpers { binary_strings, plain_selected, plain_selected_size, run_pass, with_gap }
 import ./samples { awkward_sample }
 
 test "only the matches that are wholly inside a selection count" {
@@ -28,18 +28,10 @@ test "an empty pattern matches at each of the buffer's positions from start to e
   }
 }
 
-// Returns the matches of a whole pass, which has to keep to the limit for this many bytes.
-fn run_pass(take pass: Matches, selected_size: Int) -> List<Int> {
-  var found = List<Int>()
-  while pass.next() is some(at) { found.push(at) }
-  expect pass.examined() <= 5 * selected_size
-  found
-}
-
 // Compares each kind of search of a selection with the plain one's matches.
 fn check_selection(searcher: Searcher, buffer: GapBuffer, selection: Selection, cursor: Int) {
   expected = plain_selected(buffer.list(), searcher.pattern, selection)
-  size = plain_selected(List.filled(buffer.size(), u8(0)), [0], selection).size
+  size = plain_selected_size(buffer.size(), selection)
 
   later = expected.filter(at => at >= cursor)
   expect run_pass(searcher.matches(buffer, selection: selection), size) == expected
@@ -85,8 +77,7 @@ test "selections of awkward samples agree with a plain search" (seed: u64) {
   for _ in 0..10 {
     sample = awkward_sample(edit rng, 5000)
     buffer = with_gap(sample.text, sample.gap, sample.pattern)
-    start = rng.below(sample.text.size + 1)
-    selection = Selection(start, start + rng.below(sample.text.size + 1))
+    selection = sample.selection_from_anywhere(edit rng)
     check_selection(Searcher(sample.pattern), buffer, selection, rng.below(sample.text.size + 1))
   }
 }

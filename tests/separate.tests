@@ -1,6 +1,8 @@
 import gapsearch { GapBuffer, Matches, Searcher, Selection }
 import random
-import ./helpers { binary_strings, plain_matches, plain_selected, plain_separate, with_gap }
+import ./helpers {
+  binary_strings, finish_pass, plain_matches, plain_selected, plain_separate, with_gap,
+}
 import ./samples { awkward_sample }
 
 test "separate matches depend on the direction, the selection and the cursor" {
@@ -76,10 +78,10 @@ test "an empty pattern goes on from the next position" {
 
 // Compares a pass's separate matches with the plain ones, and checks its count of reads.
 fn check_separate(take pass: Matches, all: [Int], pattern_size: Int, selected_size: Int) {
-  var separate = pass.separate(), found = List<Int>()
-  while separate.next() is some(at) { found.push(at) }
-  expect found == plain_separate(all, pattern_size) and separate.next() is none
-  expect found.size * pattern_size <= separate.examined() <= 5 * selected_size
+  var separate = pass.separate()
+  found = finish_pass(edit separate, selected_size)
+  expect found == plain_separate(all, pattern_size)
+  expect found.size * pattern_size <= separate.examined()
 }
 
 test "the separate matches of every short text and pattern agree with a plain search" {
@@ -100,8 +102,7 @@ test "the separate matches of awkward samples agree with a plain search" (seed: 
     sample = awkward_sample(edit rng, 5000)
     buffer = with_gap(sample.text, sample.gap, sample.pattern)
     searcher = Searcher(sample.pattern)
-    selection =
-      Selection(rng.below(sample.gap + 1), sample.gap + rng.below(buffer.size() - sample.gap + 1))
+    selection = sample.selection_around_gap(edit rng)
     size = selection.end - selection.start
     cursor = rng.below(buffer.size() + 1)
     all = plain_selected(sample.text, sample.pattern, selection)
@@ -148,8 +149,7 @@ test "a pass over an awkward sample can be asked for separate matches at any poi
     sample = awkward_sample(edit rng, 2000)
     buffer = with_gap(sample.text, sample.gap, sample.pattern)
     (searcher, size) = (Searcher(sample.pattern), sample.pattern.size)
-    selection =
-      Selection(rng.below(sample.gap + 1), sample.gap + rng.below(buffer.size() - sample.gap + 1))
+    selection = sample.selection_around_gap(edit rng)
     all = plain_selected(sample.text, sample.pattern, selection)
     steps = rng.below(all.size + 1)
     check_partway(searcher.matches(buffer, selection: selection), all, steps, size)

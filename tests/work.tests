@@ -1,14 +1,13 @@
-// Tests how many bytes a search examines. The limits are the ones that README.md promises.
+// Tests how many bytes a search examines.
 
 import gapsearch { GapBuffer, Searcher }
 import random
 import ./helpers { binary_strings, with_gap }
-import ./samples { awkward_sample, fibonacci_word }
+import ./limits { prepare_limit, search_limit }
+import ./samples { awkward_sample, costly_sample, fibonacci_word }
 
-const per_text_byte = 5
-const per_pattern_byte = 12
-
-// What a search may examine beyond those, while it looks ahead of a match.
+// What a search may examine beyond the limit for the bytes that it passes, while it looks ahead of
+// a match.
 const read_ahead = 4096
 
 // Runs a whole pass in each direction, and returns the larger count.
@@ -20,8 +19,8 @@ fn examined_by_pass(searcher: Searcher, buffer: GapBuffer) -> Int {
 }
 
 fn check_linear(searcher: Searcher, buffer: GapBuffer) {
-  expect searcher.examined() <= per_pattern_byte * searcher.pattern.size
-  expect examined_by_pass(searcher, buffer) <= per_text_byte * buffer.size()
+  expect searcher.examined() <= prepare_limit * searcher.pattern.size
+  expect examined_by_pass(searcher, buffer) <= search_limit * buffer.size()
 }
 
 test "every short search is linear" {
@@ -84,16 +83,16 @@ test "reaching a match costs in proportion to its distance, and not to the buffe
   sample = awkward_sample(edit rng, 50_000)
   buffer = with_gap(sample.text, sample.gap, sample.pattern)
   searcher = Searcher(sample.pattern)
-  allowance = per_text_byte * sample.pattern.size + read_ahead
+  allowance = search_limit * sample.pattern.size + read_ahead
   for _ in 0..10 {
     cursor = rng.below(buffer.size() + 1)
     var forward = searcher.matches(buffer, cursor)
     next = forward.next() else buffer.size()
-    expect forward.examined() <= per_text_byte * (next - cursor) + allowance
+    expect forward.examined() <= search_limit * (next - cursor) + allowance
 
     var backward = searcher.matches_backward(buffer, cursor)
     previous = backward.next() else 0
-    expect backward.examined() <= per_text_byte * (cursor - previous) + allowance
+    expect backward.examined() <= search_limit * (cursor - previous) + allowance
   }
 }
 
@@ -102,13 +101,13 @@ test "so does reaching one by wrapping around" (seed: u64) {
   sample = awkward_sample(edit rng, 50_000)
   buffer = with_gap(sample.text, sample.gap, sample.pattern)
   searcher = Searcher(sample.pattern)
-  allowance = per_text_byte * sample.pattern.size + read_ahead
+  allowance = search_limit * sample.pattern.size + read_ahead
 
   // Each cursor is just past the last match in its direction.
   size = buffer.size()
   first = searcher.find_next(buffer) else return
   last = searcher.find_previous(buffer) else panic("there's a first match")
-  limit = per_text_byte * (size - last + first) + allowance
+  limit = search_limit * (size - last + first) + allowance
   var forward = searcher.wrapping_matches(buffer, last + 1)
   expect forward.next() == first and forward.examined() <= limit
 
@@ -154,11 +153,7 @@ test "a leap counts a whole sample where it can't rule one out" {
 }
 
 test "a search that spends nearly all of its credit stays within the limit" {
-  // A generated search found this one. The sieve keeps passing windows that differ at one byte.
-  unit: List<u8> = [7, 12, 8, 4, 6, 4, 2, 13, 17, 7, 11, 14, 12, 10, 12, 15]
-  text = List.filled_by(2986, i => unit[i % unit.size])
-  var pattern = text[..149].list()
-  pattern[64] = 12
-  examined = examined_by_pass(Searcher(pattern), with_gap(text, 0, [0]))
-  expect 49 * text.size / 10 <= examined <= per_text_byte * text.size
+  sample = costly_sample(2986)
+  examined = examined_by_pass(Searcher(sample.pattern), with_gap(sample.text, sample.gap, [0]))
+  expect 49 * sample.text.size / 10 <= examined <= search_limit * sample.text.size
 }

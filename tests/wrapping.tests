@@ -1,6 +1,6 @@
-import gapsearch { GapBuffer, Searcher, Selection, WrappingMatches }
+import gapsearch { GapBuffer, Searcher, Selection }
 import random
-import ./helpers { binary_strings, plain_selected, with_gap }
+import ./helpers { binary_strings, plain_selected, plain_selected_size, run_pass, with_gap }
 import ./samples { awkward_sample }
 
 test "a find only carries on from the far end if it's asked to" {
@@ -75,19 +75,11 @@ test "a pass counts the reads of both of its parts" {
   expect counts.is_sorted() and pass.examined() >= 8
 }
 
-// Returns the matches of a whole pass, which has to stay ended and keep to the limit.
-fn run_pass(take pass: WrappingMatches, selected_size: Int) -> List<Int> {
-  var found = List<Int>()
-  while pass.next() is some(at) { found.push(at) }
-  expect pass.next() is none and pass.examined() <= 5 * selected_size
-  found
-}
-
 // Compares each kind of wrapping search with the plain one's matches.
 fn check_wrapping(searcher: Searcher, buffer: GapBuffer, selection: Selection?, cursor: Int) {
   part = selection else Selection(0, buffer.size())
   all = plain_selected(buffer.list(), searcher.pattern, part)
-  size = plain_selected(List.filled(buffer.size(), u8(0)), [0], part).size
+  size = plain_selected_size(buffer.size(), part)
   (earlier, later) = (all.filter(at => at < cursor), all.filter(at => at >= cursor))
 
   forward = later + earlier
@@ -145,8 +137,7 @@ test "awkward samples wrap as a plain search would" (seed: u64) {
     searcher = Searcher(sample.pattern)
     check_wrapping(searcher, buffer, none, sample.gap)
 
-    start = rng.below(buffer.size() + 1)
-    selection = Selection(start, start + rng.below(buffer.size() + 1))
+    selection = sample.selection_from_anywhere(edit rng)
     check_wrapping(searcher, buffer, selection, rng.below(buffer.size() + 1))
   }
 }
