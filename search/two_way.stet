@@ -1,6 +1,8 @@
 // The two-way search. A window is a place where the pattern might lie over the text, and is named
 // by the offset of its first byte.
 
+part wrap
+
 import ../buffer { GapBuffer }
 import ./batch { Batch, mirror, shift }
 import ./direction { Direction, block_size }
@@ -28,6 +30,10 @@ const leap_price = 1 + sample_size + 1
 // Short leaps only disturb the sieve, so the search passes this many windows before it tries again.
 const leap_pause = 8192
 
+// No Stet list is longer than this, so no buffer is. It's what shows that a search's positions fit
+// in a Size, and that its count of reads can't overflow.
+const max_buffer_size = 1 << 48
+
 pub type Search {
   pub readonly pattern: [u8],
   plan: read Plan,
@@ -37,14 +43,19 @@ pub type Search {
   // The text is the selected part of the buffer, which begins at this position.
   start: Size,
 
-  // Once the search has wrapped, this is negative by the number of windows that it passed before.
-  first_window: Int,
+  // Where the current part of the search began. Only one that wraps has a second part, and
+  // wrap.stet says how the two share the limit.
+  first_window: Size,
 
   // It has yet to go back for the windows before the first.
   will_wrap: Bool,
 
   // The part of the limit that's set aside for going back.
   reserve: Size,
+
+  // Once it has wrapped, the windows that the first part passed. Wrapping cuts that many bytes off
+  // the text, but their share of the limit still counts.
+  passed_before_wrap: Size = 0,
 
   // Every window before this one has been reported or ruled out.
   window: Int,
@@ -64,11 +75,11 @@ pub type Search {
   sifted: Sifted = Sifted {},
 }
   claim are_prepared(@pattern, @plan, @grams)
-  claim @start + @text.size() <= 1 << 48 and -@first_window <= 1 << 48
+  claim @start + @text.size() <= max_buffer_size and @passed_before_wrap <= max_buffer_size
   claim if @will_wrap {
     0 < @first_window <= @text.size() - @pattern.size + 1
-      and plain_reads_per_byte * (@first_window + @pattern.size - 1)
-        <= reads_per_byte * @first_window + @reserve
+      and @passed_before_wrap == 0
+      and can_afford_wrap(@first_window, @pattern.size, @reserve)
   }
 
 pub spec fn are_prepared(pattern: [u8], plan: Plan, grams: Grams?) -> Bool {
@@ -106,7 +117,7 @@ spec fn Search.positions(self, windows: [Int]) -> [Int] {
 
 // What the fields' comments say is true. It holds between any two steps.
 pub spec fn Search.is_valid(self) -> Bool {
-  max(@first_window, 0) <= @window <= @seen_text().size + if @pattern.size == 0 { 1 } else { 0 }
+  @first_window <= @window <= @seen_text().size + if @pattern.size == 0 { 1 } else { 0 }
     and (@known == 0
       or @known == @plan.overlap and begins_at(@seen_text(), @seen_pattern(), @window, @known))
     and (not @is_in_run or @known == @plan.overlap)
@@ -118,12 +129,15 @@ pub spec fn Search.is_valid(self) -> Bool {
     }
 }
 
-// What would be left of the limit if the plain algorithm finished the search. That needs two reads
-// for each byte from the window on, less any of the right part that it already knows.
+// The most that the search may have examined when its current part ends. After a wrap, that's the
+// whole limit.
+spec fn Search.allowance(self) -> Int { reads_per_byte * (@text_size() - @first_window) - @reserve }
+
+// What would be left of the allowance if the plain algorithm finished this part. That needs two
+// reads for each byte from the window on, less any that it already knows past the cut.
 spec fn Search.slack(self) -> Int {
-  size = @seen_text().size
-  owed = plain_reads_per_byte * (size - @window) - max(@known - @plan.cut, 0)
-  reads_per_byte * (size - @first_window) - @reserve - owed - @examined()
+  owed = plain_reads_per_byte * (@seen_text().size - @window) - max(@known - @plan.cut, 0)
+  @allowance() - owed - @examined()
 }
 
 // Each match that's left in the stretch is a candidate. If it's exact, each candidate is one of
@@ -218,32 +232,6 @@ pub inline fn Search.new(
   }
 }
 
-// The windows before the first reach past it, so a search that wraps reads those bytes in both of
-// its parts, though the limit counts them once. This is what the plain algorithm may need for those
-// windows, beyond the share of the bytes that the first part leaves alone.
-inline fn reserve_to_wrap(first_window: Int, pattern_size: Size) -> Size {
-  max(plain_reads_per_byte * (first_window + pattern_size - 1) - reads_per_byte * first_window, 0)
-}
-
-// Goes back for the windows before the first, if it has yet to, and says whether it did. The text
-// is cut to end with the last of those, so that the search stops there.
-pub fn Search.wrap_around(edit self) -> Bool {
-  claim never uses Tally.new
-  proved require @is_valid() and @remaining() == []
-  claim @is_valid() and @text_size() == (old self).text_size()
-  claim @remaining() == (old self).after_wrap() and @after_wrap() == []
-  claim result or @remaining() == []
-
-  if not @will_wrap { return false }
-  proof cut_off(@seen_text(), @seen_pattern(), 0, @first_window)
-  passed = @last_window() + 1 - @first_window
-  @text.truncate(@plan.direction, @text.size() - passed)
-  if @plan.direction is :backward { @start += passed }
-  (@first_window, @will_wrap, @reserve) = (-passed, false, 0)
-  (@window, @known, @is_in_run, @next_leap, @sifted) = (0, 0, false, 0, Sifted {})
-  true
-}
-
 // Finds the next few matches. The batch is only empty if there are no more.
 pub fn Search.next_batch(edit self) -> Batch {
   // A second tally would hide reads from the count.
@@ -285,10 +273,13 @@ simd fn Search.search_on(edit self) -> Batch {
 pub fn Search.examined(self) -> Int { @text.examined() }
 
 // This includes what wrapping cut off.
-pub spec fn Search.text_size(self) -> Int { @seen_text().size - min(@first_window, 0) }
+pub spec fn Search.text_size(self) -> Int { @seen_text().size + @passed_before_wrap }
 
 // This is negative if the pattern is longer than the text.
 fn Search.last_window(self) -> Int { @text.size() - @pattern.size }
+
+// The windows that the search has passed so far, in both of its parts.
+inline fn Search.passed(self) -> Int { @passed_before_wrap + @window - @first_window }
 
 // How many bytes the search can afford to examine beyond what the plain algorithm would. Each
 // shortcut asks first, so however badly they do, the plain algorithm can finish within the limit.
@@ -296,11 +287,11 @@ inline fn Search.credit(self) -> Int {
   // It may borrow a little from the text that's left, but never the plain algorithm's share.
   spare = (reads_per_byte - plain_reads_per_byte) * (@text.size() - @window) - @reserve
   loan = min(spare, plain_reads_per_byte * @pattern.size + 2 * max_windows)
-  reads_per_byte * (@window - @first_window) + loan - @text.examined()
+  reads_per_byte * @passed() + loan - @text.examined()
 }
 
 // How far to read ahead. It grows as the search goes on, so a search for one near match is quick.
-inline fn Search.reach(self) -> Int { min(2 * (@window - @first_window), max_windows) }
+inline fn Search.reach(self) -> Int { min(2 * @passed(), max_windows) }
 
 inline fn Search.next_windows(edit self, direction: Direction) -> Batch {
   proved require @is_valid() and not @has_sifted_matches() and @window <= @last_window()
