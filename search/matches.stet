@@ -15,11 +15,15 @@ pub type Matches {
   count: RunLength = 0,
   bits: u64 = 0,
 
-  // What `bits` was when the batch came, or none before the first.
+  // What `bits` was when the batch came, or none before the first. Only `last_from_batch` uses it.
   batch_bits: u64? = none,
 }
   claim @search.is_valid() and (@count == 0 or @bits == 0)
+
+  // A run came with no bits, which tells the two kinds of batch apart even once they're used up.
   claim @count == 0 or @batch_bits == 0
+
+  // Bits are taken from the lowest up, so each that was taken is below all that are left.
   claim @bits == 0 or @batch_bits is some(all) and is_rest_of(@bits, all)
 
 // The matches that it has yet to yield, in order.
@@ -92,17 +96,31 @@ inline fn Matches.next_in_run(edit self) -> Int {
   @origin - @step * @count
 }
 
-// This is worked out when it's needed, since storing each match would slow every pass.
+// Works out the last match that was yielded, since storing each one would slow every pass. It's in
+// the current batch, because `next` takes a batch's first match as soon as that batch comes.
 fn Matches.last_from_batch(self) -> Int? {
-  yielded = (try @batch_bits) ^ @bits
-  @origin + @step * if yielded == 0 { -@count } else { 63 - yielded.leading_zeros() }
+  all = try @batch_bits
+  if all == 0 {
+    // A run ends at the origin, and `count` of its matches are still to come.
+    @origin - @step * @count
+  } else {
+    @origin + @step * last_taken_bit(@bits, all)
+  }
+}
+
+// The highest bit of `all` that's no longer in `bits`.
+fn last_taken_bit(bits: u64, all: u64) -> Int {
+  missing = all ^ bits
+  63 - missing.leading_zeros()
 }
 
 // A pass that leaves out each match which overlaps the last one that it yielded. It's a type of its
 // own so that an ordinary pass doesn't pay for that test.
 pub type SeparateMatches { all: Matches, last: Position? }
 
-// The distance between two such positions can't overflow.
+// A batch's origin is a Size, so it's at most 1 << 56, and its matches are a short way to either
+// side. The next power of two holds all that those types allow, so storing a match needs no guard.
+// Nor does the distance between two, which can't overflow.
 type Position = Int where -(1 << 57) <= it <= 1 << 57
 
 // Turns the rest of this pass into one whose matches overlap neither each other nor any that it has

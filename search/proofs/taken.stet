@@ -14,7 +14,7 @@ pub proof fn take_lowest(bits: u64, all: u64) {
   spec bit = masks.first_set_bit(bits)
   spec rest = masks.clear_first_set_bit(bits)
 
-  claim is_rest_of(rest, all) and (all ^ rest) != 0
+  claim is_rest_of(rest, all) and all != 0 and (all ^ rest) != 0
   claim 63 - (all ^ rest).leading_zeros() == bit
 
   clear_lowest(bits)
