@@ -122,29 +122,6 @@ pub spec fn begins_at(text: [u8], pattern: [u8], window: Int, count: Int) -> Boo
     and every k in 0..count { text[window + k] == pattern[k] }
 }
 
-pub proof fn pass_over(text: [u8], pattern: [u8], start: Int, end: Int) {
-  require start <= end, has_no_match(text, pattern, start, end)
-  decreases end - start
-  claim matches_from(text, pattern, start) == matches_from(text, pattern, end)
-
-  if start < end { pass_over(text, pattern, start + 1, end) }
-}
-
-// The matches before `end` are those of the text that stops with the last window before it.
-pub proof fn cut_off(text: [u8], pattern: [u8], from: Int, end: Int) {
-  require from >= 0
-
-  spec size = end + pattern.size - 1
-  spec earlier = matches_from(text, pattern, from).filter(at => at < end)
-
-  decreases text.size + 1 - from
-
-  claim if end <= from { earlier == [] }
-  claim if 0 <= size <= text.size { earlier == matches_from(text[..size], pattern, from) }
-
-  if from + pattern.size <= text.size { cut_off(text, pattern, from + 1, end) }
-}
-
 // The matches that replace all has to replace, which are those of a separate forward pass.
 pub spec fn to_replace(text: [u8], pattern: [u8], selection: Selection?) -> [Int] {
   if pattern.size == 0 { return [] }

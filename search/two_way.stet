@@ -7,9 +7,10 @@ import ../buffer { GapBuffer }
 import ./batch { Batch, mirror, shift }
 import ./direction { Direction, block_size }
 import ./grams { Grams, min_pattern_size, sample_size }
-import ./model { agrees, begins_at, cut_off, has_no_match, matches_from, pass_over }
+import ./model { agrees, begins_at, has_no_match, matches_from }
 import ./plan { Plan, max_skip }
 import ./proofs/moves
+import ./proofs/plain { cut_off, pass_over }
 import ./reader { Reader, is_first_difference, max_waste }
 import ./selection { Scope }
 import ./sieve { Limits }

@@ -5,8 +5,9 @@ import ../batch { bit_list, run_list }
 import ../cut { has_no_period_below, is_critical, repeats_across }
 import ../cycle { is_cycle_of }
 import ../direction { Direction }
-import ../model { agrees, begins_at, has_no_match, has_period, matches_from, pass_over }
+import ../model { agrees, begins_at, has_no_match, has_period, matches_from }
 import ../plan { Plan }
+import ./plain { pass_over }
 
 // A match that began within the part that agreed would make a repetition across the cut. That's a
 // period of the whole pattern, so that match would differ at the same byte.
