@@ -1,4 +1,5 @@
-// Replaces every separate match of a pattern, in place.
+// Replaces every separate match of a pattern, by the buffer's own edits. It keeps no second copy of
+// the contents, though in JavaScript and Wasm an edit that grows the buffer may copy it.
 //
 // A buffer can't be edited while a search reads it, and starting a search at each match would read
 // ahead over the same bytes many times. So this goes through the selection a stretch at a time. It

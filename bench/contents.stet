@@ -1,5 +1,6 @@
 // What the benchmarks search: a made-up disk image, and contents that are hard on a searcher.
 
+import gapsearch { GapBuffer }
 import random { Rng }
 
 pub const sector_size = 512
@@ -14,6 +15,15 @@ const vocabulary =
     + "Microsoft Windows copyright directory configuration application information quick jazz"
 
 type Stretch = zeros | ones | fill | ascii | utf16 | numbers | bitmap | noise
+
+// A new buffer's gap is empty, so just moving it would leave the two sides touching in memory.
+// Inserting a byte opens a real gap there, and deleting it restores the contents.
+pub fn with_gap(take text: List<u8>, gap: Int) -> GapBuffer {
+  var buffer = GapBuffer(text)
+  buffer.insert(gap, [0])
+  buffer.delete(gap, 1)
+  buffer
+}
 
 // Stretches of whole sectors, from one sector to a megabyte, some of which begin with a signature.
 pub fn disk_image(edit rng: Rng, size: Size) -> List<u8> {

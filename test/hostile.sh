@@ -4,5 +4,5 @@
 set -e
 
 mkdir -p tmp
-stet build bench/main.stet -o tmp/hostile
+stet build bench/hostile.stet -o tmp/hostile
 timeout 120 tmp/hostile

@@ -4,5 +4,5 @@
 set -e
 
 mkdir -p tmp
-stet build bench/selection.stet -o tmp/selection
-timeout 120 tmp/selection
+stet build bench/large_jobs.stet -o tmp/large_jobs
+timeout 120 tmp/large_jobs

@@ -1,9 +1,9 @@
 // Times a pass in each direction over a hundred megabytes of each kind of hostile contents, with
 // the gap in the middle. It exits with 1 if a pass miscounts the matches or examines too much.
 
-import gapsearch { GapBuffer, Matches, Searcher }
+import gapsearch { Matches, Searcher }
 import random
-import ./contents { cycle, fibonacci_word, random_bits, zeros }
+import ./contents { cycle, fibonacci_word, random_bits, with_gap, zeros }
 
 const size = 100_000_000
 const max_examined = 5 * size
@@ -61,9 +61,8 @@ fn main() -> u8 {
 
 fn run(contents: Str, take text: List<u8>, cases: [Case]) -> Bool {
   counts = cases.map(case => case.expected else plain_count(text, case.pattern))
-  var buffer = GapBuffer(text), passed = true
-  buffer.insert(size / 2, [0])
-  buffer.delete(size / 2, 1)
+  buffer = with_gap(text, size / 2)
+  var passed = true
   for index, case in cases {
     searcher = Searcher(case.pattern)
     forward = timed_pass(searcher.matches(buffer))

@@ -3,10 +3,15 @@
 
 import gapsearch { GapBuffer, Searcher, Selection, WrappingMatches }
 import random
-import ./contents { cycle, fibonacci_word, random_bits, zeros }
+import ./contents { cycle, fibonacci_word, random_bits, with_gap, zeros }
 
 const size = 100_000_000
 const time_limit = 10s
+
+// The bytes that README.md lets each kind of job examine, for each selected byte.
+const search_limit = 5
+const replace_limit = 6
+const try_replace_limit = 11
 
 fn main() -> u8 {
   var rng = random.new(1)
@@ -40,7 +45,7 @@ fn main() -> u8 {
 
 // It's repeated so often that it would take minutes if its time depended on the buffer's size.
 fn search_small_selections() -> Bool {
-  buffer = split(zeros(size), 50_002_000)
+  buffer = with_gap(zeros(size), 50_002_000)
   searcher = Searcher([0, 1])
   selection = Selection(50_000_000, 50_004_096)
   timed("search 4,096 bytes 100,000 times", () => {
@@ -48,7 +53,7 @@ fn search_small_selections() -> Bool {
       var forward = searcher.matches(buffer, selection: selection)
       var backward = searcher.matches_backward(buffer, selection: selection)
       if forward.next() is not none or backward.next() is not none { return false }
-      if max(forward.examined(), backward.examined()) > 20_480 { return false }
+      if max(forward.examined(), backward.examined()) > search_limit * 4096 { return false }
     }
 
     true
@@ -57,7 +62,7 @@ fn search_small_selections() -> Bool {
 
 // So is this. Only its first call has far to move the gap.
 fn replace_in_small_selections() -> Bool {
-  var buffer = split(zeros(size), 0)
+  var buffer = with_gap(zeros(size), 0)
   searcher = Searcher([0, 0])
   timed("replace in 100 bytes 100,000 times", () => {
     var start = size / 2
@@ -72,7 +77,7 @@ fn replace_in_small_selections() -> Bool {
 }
 
 fn count_blank_sectors() -> Bool {
-  buffer = split(zeros(size), size / 2)
+  buffer = with_gap(zeros(size), size / 2)
   searcher = Searcher(zeros(512))
   timed("separate runs of 512 zeros, both ways", () => {
     searcher.matches(buffer).separate().count() == size / 512
@@ -82,7 +87,7 @@ fn count_blank_sectors() -> Bool {
 
 // Makes a wrapping pass in each direction, from a place near each end and from one between them.
 fn wrap_hostile(name: Str, take text: List<u8>, take pattern: List<u8>, count: Int) -> Bool {
-  buffer = split(text, size / 2)
+  buffer = with_gap(text, size / 2)
   cursors = [1, size / 3, size - pattern.size]
   searcher = Searcher(pattern)
   timed("wrap 6 times for {name}", () => cursors.all(cursor => {
@@ -96,18 +101,18 @@ fn wrap_hostile(name: Str, take text: List<u8>, take pattern: List<u8>, count: I
 fn yields(take pass: WrappingMatches, expected: Int) -> Bool {
   var count = 0
   while pass.next() is not none { count += 1 }
-  count == expected and pass.examined() <= 5 * size
+  count == expected and pass.examined() <= search_limit * size
 }
 
 // Replaces runs of zeros with runs of ones, which has to leave just ones and then a few zeros.
 fn replace_zeros(run: Size, ones: Size, count: Int, left_over: Size) -> Bool {
-  var buffer = split(zeros(size), size / 2)
+  var buffer = with_gap(zeros(size), size / 2)
   searcher = Searcher(zeros(run))
   is_counted = timed(
     "replace {run.with_noun("zero", "zeros")} with {ones.with_noun("one", "ones")}",
     () => {
       replaced = searcher.replace_all(edit buffer, List.filled(ones, u8(1)))
-      replaced.count == count and replaced.examined <= 6 * size
+      replaced.count == count and replaced.examined <= replace_limit * size
     },
   )
 
@@ -118,11 +123,11 @@ fn replace_zeros(run: Size, ones: Size, count: Int, left_over: Size) -> Bool {
 fn replace_hostile(name: Str, take text: List<u8>, take pattern: List<u8>) -> Bool {
   replacement = pattern + [2]
   expected = text.replace(pattern, replacement)
-  var buffer = split(text, size / 2)
+  var buffer = with_gap(text, size / 2)
   searcher = Searcher(pattern)
   is_counted = timed("lengthen {name}", () => {
     replaced = searcher.replace_all(edit buffer, replacement)
-    replaced.count == expected.size - size and replaced.examined <= 6 * size
+    replaced.count == expected.size - size and replaced.examined <= replace_limit * size
   })
 
   is_counted and has_contents(buffer, expected)
@@ -130,13 +135,13 @@ fn replace_hostile(name: Str, take text: List<u8>, take pattern: List<u8>) -> Bo
 
 // The result would be a hundred gigabytes.
 fn refuse_growth(max_size: Int) -> Bool {
-  var buffer = split(zeros(size), size / 2)
+  var buffer = with_gap(zeros(size), size / 2)
   is_refused = timed("refuse to pass {max_size.with_commas()} bytes", () => {
     attempt = Searcher([0]).try_replace_all(edit buffer, [1; 1000], max_size)
     attempt.is_refused
       and attempt.count == 0
       and attempt.end == size
-      and attempt.examined <= 11 * size
+      and attempt.examined <= try_replace_limit * size
       and buffer.gap_position() == size / 2
   })
 
@@ -144,21 +149,16 @@ fn refuse_growth(max_size: Int) -> Bool {
 }
 
 fn grow_to_largest_size() -> Bool {
-  var buffer = split(zeros(size), size / 2)
+  var buffer = with_gap(zeros(size), size / 2)
   max_size = size / 4 * 5
   is_counted = timed("grow to exactly {max_size.with_commas()} bytes", () => {
     attempt = Searcher(zeros(4)).try_replace_all(edit buffer, [1; 5], max_size)
-    not attempt.is_refused and attempt.count == size / 4 and attempt.examined <= 11 * size
+    not attempt.is_refused
+      and attempt.count == size / 4
+      and attempt.examined <= try_replace_limit * size
   })
 
   is_counted and has_contents(buffer, List.filled(max_size, u8(1)))
-}
-
-fn split(take text: List<u8>, gap: Int) -> GapBuffer {
-  var buffer = GapBuffer(text)
-  buffer.insert(gap, [0])
-  buffer.delete(gap, 1)
-  buffer
 }
 
 fn has_contents(buffer: GapBuffer, expected: [u8]) -> Bool {
