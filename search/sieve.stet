@@ -11,11 +11,11 @@ import masks { Lane64 }
 import ./direction { Direction, block_size }
 import ./sifted { Sifted, max_blocks, max_windows }
 import ./span { Span, Tally }
+import ./values { Slot, Slots, are_slots_right, group_by_value, has_all, max_values }
 
 // One reading of the text makes this many planes.
 const group_size = 4
-const max_groups = 4
-const max_values = group_size * max_groups
+const max_groups = max_values / group_size
 
 // Planes aren't worth making for fewer blocks than this, or for fewer that have a candidate.
 const min_blocks = 3
@@ -42,9 +42,8 @@ pub type Sieve {
   // The offset in the pattern where the segment begins. It's at most a block long.
   pub readonly start: Size,
 
-  // The values to test, in that order, each with a bit for every offset where the segment has it.
-  values: [u8; max_values],
-  offsets: [u64; max_values],
+  // The values to test, in that order.
+  slots: Slots,
 
   // The two bytes that a glance tests. Their values differ if they can, since no run has both.
   probes: [Probe; 2],
@@ -57,9 +56,9 @@ pub type Sieve {
   pub readonly pattern: ProofOnly<List<u8>>,
 }
   claim @start + min(@pattern.size, block_size) <= @pattern.size
-  claim are_slots_right(@values, @offsets, @segment())
+  claim are_slots_right(@slots, @segment())
   claim if @are_planes_exact {
-    @pattern.size <= block_size and has_all(@offsets, @pattern.size, 0)
+    @pattern.size <= block_size and has_all(@slots, @pattern.size, 0)
   }
   claim @pattern.size == 0 or every probe in @probes {
     probe.offset < @segment().size and @segment()[probe.offset] == probe.value
@@ -74,137 +73,41 @@ spec fn Sieve.segment(self) -> [u8] {
   @pattern[min(@start, @pattern.size)..min(@start + block_size, @pattern.size)]
 }
 
-// The segment has each slot's value at each of its offsets, and the empty slots come last.
-spec fn are_slots_right(
-  values: [u8; max_values],
-  offsets: [u64; max_values],
-  segment: [u8],
-) -> Bool {
-  every slot in 0..max_values {
-    (every at in 0..block_size {
-      if has_bit(offsets[slot], at) { at < segment.size and segment[at] == values[slot] }
-    })
-      and every later in slot..max_values {
-        if offsets[slot] == 0 { offsets[later] == 0 }
-      }
-  }
-}
-
-// Each of the first `size` offsets is in some slot, or else in `left`.
-spec fn has_all(offsets: [u64; max_values], size: Int, left: u64) -> Bool {
-  every at in 0..size {
-    has_bit(left, at) or any slot in 0..max_values { has_bit(offsets[slot], at) }
-  }
-}
-
 // `center` is the offset in the pattern that the segment should surround.
 pub fn Sieve.new(pattern: [u8], direction: Direction, center: Size) -> Sieve {
   claim result.pattern == direction.view(pattern)
 
   size = min(pattern.size, block_size)
   start = (center - size / 2).clamp(0, pattern.size - size)
-  var segment = [u8(0); block_size]
-  segment[..size].copy_from(direction.part(pattern, start, size))
-  if direction is :backward { segment[..size].reverse() }
-  spec seen = direction.view(pattern)[start..start + size]
-  prove every at in 0..size { segment[at] == seen[at] }
-
-  var values = [u8(0); max_values], offsets = [u64(0); max_values]
-  var ranks = [Int.max_value(); max_values], value_count = 0
-  var left: u64 = if size == 0 { 0 } else { u64.max_value() >> (block_size - size) }
-  for at, value in segment {
-    invariant every k in 0..block_size {
-      if has_bit(left, k) { at <= k < size }
-    }
-
-    invariant 0 <= value_count <= min(at, size) and are_slots_right(values, offsets, seen)
-    invariant every slot in 0..max_values {
-      (offsets[slot] == 0) == (slot >= value_count)
-        and (ranks[slot] == Int.max_value()) == (slot >= value_count)
-    }
-
-    invariant if value_count <= max_values { has_all(offsets, size, left) }
-    invariant if size == 2 { left + offsets[0] + offsets[1] == 0b11 }
-
-    if left == 0 { break }
-    if (left >> at) & 1 == 0 { continue }
-    lanes = masks.bitmask_x64(lane => segment[lane] == value)
-    places = left & lanes
-    prove every k in 0..block_size {
-      has_bit(places, k) == (has_bit(left, k) and segment[k] == value)
-    }
-
-    prove every k in 0..block_size {
-      has_bit(left & ~places, k) == (has_bit(left, k) and not has_bit(places, k))
-    }
-
-    prove has_bit(places, at) and (left & ~places) + places == left
-    left &= ~places
-    value_count += 1
-
-    // This is an insertion sort that keeps the lowest ranks.
-    rank = places.count_ones() + commonness(value)
-    spec (old_values, old_offsets, old_ranks) = (values, offsets, ranks)
-    spec var place = max_values
-    for slot in reverse 0..max_values {
-      invariant place == slot
-      invariant is_inserted(values, old_values, value, slot)
-      invariant is_inserted(offsets, old_offsets, places, slot)
-      invariant is_inserted(ranks, old_ranks, rank, slot)
-
-      if ranks[slot] <= rank { break }
-      if slot + 1 < max_values {
-        (values[slot + 1], offsets[slot + 1], ranks[slot + 1]) =
-          (values[slot], offsets[slot], ranks[slot])
-      }
-
-      (values[slot], offsets[slot], ranks[slot]) = (value, places, rank)
-      spec place = slot
-    }
-
-    prove place < value_count
-    prove if place < max_values { offsets[place] == places }
-    prove every slot in 0..max_values - 1 {
-      offsets[if slot < place { slot } else { slot + 1 }] == old_offsets[slot]
-    }
-  }
-
-  prove every k in 0..block_size { not has_bit(left, k) }
-  second = if value_count > 1 { 1 } else { 0 }
-  (a, b) = if size == 0 {
-    (0, 0)
-  } else {
-    (offsets[0].trailing_zeros(), offsets[second].bit_width() - 1)
-  }
-
-  prove size == 0 or has_bit(offsets[0], a) and has_bit(offsets[second], b)
+  var slots = [Slot {}; max_values]
+  has_every_value = group_by_value(direction, direction.part(pattern, start, size), edit slots)
   Sieve {
     start,
-    values,
-    offsets,
-    probes: [Probe { offset: a, value: segment[a] }, Probe { offset: b, value: segment[b] }],
+    slots,
+    probes: pick_probes(slots),
     is_glance_exact: size <= 2,
-    are_planes_exact: size == pattern.size and value_count <= max_values,
+    are_planes_exact: size == pattern.size and has_every_value,
     pattern: proof_only(direction.view(pattern)),
   }
 }
 
-// `now` is `before` with an item put in at a place, and without whichever item that pushed out.
-spec fn is_inserted<T: Exact>(now: [T], before: [T], item: T, place: Int) -> Bool {
-  now.size == before.size and place >= 0 and every i in 0..now.size {
-    identical(now[i], if i < place { before[i] } else if i == place { item } else { before[i - 1] })
+// The first byte with the rarest value, and the last with the next rarest, or else with the same.
+inline fn pick_probes(slots: Slots) -> [Probe; 2] {
+  claim slots[0].offsets == 0 or every probe in result {
+    any i in 0..2 {
+      has_bit(slots[i].offsets, probe.offset) and probe.value == slots[i].value
+    }
   }
-}
 
-// Guesses how common a value is on a disk. Any guess finds the same matches, but the sieve is
-// fastest if it tests a rare value first.
-fn commonness(value: u8) -> Int {
-  match value {
-    0x00 | 0xff => 64
-    ' ' | 'e' | 't' | 'a' | 'o' | 'i' | 'n' | 's' | 'r' => 8
-    'a'..='z' => 2
-    else => 0
-  }
+  first = slots[0]
+  if first.offsets == 0 { return [Probe { offset: 0, value: 0 }; 2] }
+  second = if slots[1].offsets == 0 { first } else { slots[1] }
+  prove has_bit(first.offsets, first.offsets.trailing_zeros())
+  prove has_bit(second.offsets, second.offsets.bit_width() - 1)
+  [
+    Probe { offset: first.offsets.trailing_zeros(), value: first.value },
+    Probe { offset: second.offsets.bit_width() - 1, value: second.value },
+  ]
 }
 
 // Nothing in `run` rules out that the segment lies at this offset of it.
@@ -380,7 +283,7 @@ inline fn Sieve.sift_by_planes(
   var planes = [[u64(0); max_blocks + 1]; group_size]
   for group in 0..max_groups {
     invariant have_passed(direction, text, @segment(), tested, count, passed)
-    invariant has_slots(tested, @offsets, group * group_size) and group < max_groups
+    invariant has_slots(tested, @slots, group * group_size) and group < max_groups
     invariant old tally.examined
       <= tally.examined
       <= old tally.examined + group * (count + 1) * block_size
@@ -390,14 +293,14 @@ inline fn Sieve.sift_by_planes(
     @make_planes(direction, run, count, first, edit planes, edit tally)
     for k in 0..group_size {
       invariant have_passed(direction, text, @segment(), tested, count, passed)
-      invariant has_slots(tested, @offsets, first + k)
+      invariant has_slots(tested, @slots, first + k)
 
-      var offsets = @offsets[first + k]
+      var offsets = @slots[first + k].offsets
       while offsets != 0 {
         invariant have_passed(direction, text, @segment(), tested, count, passed)
-        invariant has_slots(tested, @offsets, first + k)
+        invariant has_slots(tested, @slots, first + k)
         invariant every at in 0..block_size {
-          if has_bit(@offsets[first + k], at) {
+          if has_bit(@slots[first + k].offsets, at) {
             has_bit(offsets, at) or has_bit(tested, at)
           } else {
             not has_bit(offsets, at)
@@ -417,7 +320,7 @@ inline fn Sieve.sift_by_planes(
           before,
           passed,
           planes[k],
-          @values[first + k],
+          @slots[first + k].value,
           offset,
         )
         proof set_bit_if(tested, offset, true)
@@ -430,10 +333,10 @@ inline fn Sieve.sift_by_planes(
       }
     }
 
-    is_done = readings == max_groups or @offsets[first + group_size] == 0
+    is_done = readings == max_groups or @slots[first + group_size].offsets == 0
     sifted.blocks = masks.bitmask_x32(block => passed[block] != 0)
     sifted.is_exact = is_done and @are_planes_exact
-    prove if is_done { has_slots(tested, @offsets, max_values) }
+    prove if is_done { has_slots(tested, @slots, max_values) }
     if is_done or sifted.blocks.count_ones() < min_blocks { break }
 
     // These candidates have to be compared anyway, and more readings would leave no credit for it.
@@ -462,14 +365,14 @@ inline fn Sieve.make_planes(
   require 0 <= first <= max_values - group_size, run.size() >= (count + 1) * block_size
   spec text = run.view(direction)
   claim every k in 0..group_size {
-    is_plane(direction, text, @values[first + k], planes[k], count + 1)
+    is_plane(direction, text, @slots[first + k].value, planes[k], count + 1)
   }
 
   claim tally.examined == old tally.examined + (count + 1) * block_size
 
   for block in 0..count + 1 {
     invariant every k in 0..group_size {
-      is_plane(direction, text, @values[first + k], planes[k], block)
+      is_plane(direction, text, @slots[first + k].value, planes[k], block)
     }
 
     invariant tally.examined == old tally.examined + block * block_size
@@ -481,18 +384,19 @@ inline fn Sieve.make_planes(
         is_plane(
           direction,
           text,
-          @values[first + j],
+          @slots[first + j].value,
           planes[j],
           if j < k { block + 1 } else { block },
         )
       }
 
-      planes[k][block] = masks.bitmask_x64(lane => bytes[lane] == @values[first + k])
+      planes[k][block] = masks.bitmask_x64(lane => bytes[lane] == @slots[first + k].value)
       prove every at in 0..block_size {
-        direction.has_bit(planes[k][block], at) == (direction.view(bytes)[at] == @values[first + k])
+        direction.has_bit(planes[k][block], at)
+          == (direction.view(bytes)[at] == @slots[first + k].value)
       }
 
-      prove marks(direction, text, @values[first + k], planes[k][block], block)
+      prove marks(direction, text, @slots[first + k].value, planes[k][block], block)
     }
   }
 }

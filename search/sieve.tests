@@ -51,5 +51,5 @@ test "planes are exact for up to 64 bytes with up to 16 values, at a reading for
 test "the rarest values that aren't filler are tested first" {
   sieve = Sieve([0x00, 7, 7, 7, 5, 0xff, 6, 6], :forward, 0)
   expect sieve.probes == [Probe { offset: 4, value: 5 }, Probe { offset: 7, value: 6 }]
-  expect sieve.values[..5] == [5, 6, 7, 0x00, 0xff]
+  expect sieve.slots[..5].map(slot => slot.value) == [5, 6, 7, 0x00, 0xff]
 }

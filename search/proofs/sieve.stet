@@ -78,10 +78,10 @@ spec fn have_passed(
 }
 
 // The offsets of the first `count` slots were all tested.
-spec fn has_slots(tested: u64, offsets: [u64; max_values], count: Int) -> Bool {
+spec fn has_slots(tested: u64, slots: Slots, count: Int) -> Bool {
   count <= max_values and every slot in 0..count {
     every at in 0..block_size {
-      if has_bit(offsets[slot], at) { has_bit(tested, at) }
+      if has_bit(slots[slot].offsets, at) { has_bit(tested, at) }
     }
   }
 }
@@ -185,7 +185,7 @@ proof fn planes_verdict(
 ) {
   require have_passed(direction, text, sieve.segment(), tested, count, passed),
     0 <= at < count * block_size <= max_windows
-  require not is_exact or sieve.are_planes_exact and has_slots(tested, sieve.offsets, max_values)
+  require not is_exact or sieve.are_planes_exact and has_slots(tested, sieve.slots, max_values)
   claim sieve.is_verdict(
     text,
     at,
@@ -221,7 +221,7 @@ proof fn planes_verdicts(
   require have_passed(direction, text, sieve.segment(), tested, count, passed),
     sifted.end == sifted.start + count * block_size
   require not sifted.is_exact
-    or sieve.are_planes_exact and has_slots(tested, sieve.offsets, max_values)
+    or sieve.are_planes_exact and has_slots(tested, sieve.slots, max_values)
   require every block in 0..max_blocks {
     has_bit32(sifted.blocks, block) == (passed[block] != 0)
       and sifted.candidates[block] == direction.in_order(passed[block])
