@@ -25,6 +25,10 @@ pub data Replaced {
 // What `try_replace_all` did. The numbers mean what they do in `Replaced`.
 pub data ReplaceAttempt { is_refused: Bool, count: Int, end: Int, examined: Int }
 
+// Whether replacing would lengthen the contents to more than a largest size, and the bytes that
+// were examined to find that out.
+data SizeCheck { would_outgrow: Bool, examined: Int }
+
 // What the search of a stretch found.
 data Found {
   // The first `count` of these are its separate matches, counting from its start.
@@ -135,37 +139,37 @@ pub fn Searcher.try_replace_all(
 
   proof if @pattern.size > 0 { stretches.pass_is_hops(before, @pattern, selection, 0, none) }
   proof stretches.spliced_size(before, all, @pattern.size, replacement)
-  (is_refused, examined) = @would_outgrow(text, replacement.size, max_size, selection)
-  if is_refused {
-    return ReplaceAttempt { is_refused, count: 0, end: selection?.end else text.size(), examined }
+  check = @check_size(text, replacement.size, max_size, selection)
+  if check.would_outgrow {
+    old_end = selection?.end else text.size()
+    return ReplaceAttempt { is_refused: true, count: 0, end: old_end, examined: check.examined }
   }
 
   replaced = @replace_all(edit text, replacement, selection)
   ReplaceAttempt {
-    is_refused,
+    is_refused: false,
     count: replaced.count,
     end: replaced.end,
-    examined: examined + replaced.examined,
+    examined: check.examined + replaced.examined,
   }
 }
 
-// Whether replacing would lengthen the contents to more than `max_size`, and the bytes examined to
-// find that out. It stops at the first match that there's no room for.
-fn Searcher.would_outgrow(
+// It stops at the first match that there's no room for.
+fn Searcher.check_size(
   self,
   text: GapBuffer,
   replacement_size: Size,
   max_size: Int,
   selection: Selection?,
-) -> (Bool, Int) {
+) -> SizeCheck {
   claim never allocates
   spec all = to_replace(text.contents(), @pattern, selection)
   spec new_size = text.size() + all.size * (replacement_size - @pattern.size)
-  claim result.0 == (new_size > max(text.size(), max_size))
-  claim 0 <= result.1 <= 5 * selected_size(text.contents(), selection)
+  claim result.would_outgrow == (new_size > max(text.size(), max_size))
+  claim 0 <= result.examined <= 5 * selected_size(text.contents(), selection)
 
   growth = replacement_size - @pattern.size
-  if growth <= 0 or @pattern.is_empty() { return (false, 0) }
+  if growth <= 0 or @pattern.is_empty() { return SizeCheck { would_outgrow: false, examined: 0 } }
 
   // This counts matches and not bytes, since the result's size might not fit in an Int.
   var room = if max_size > text.size() { (max_size - text.size()) / growth } else { 0 }
@@ -175,11 +179,14 @@ fn Searcher.would_outgrow(
     invariant room >= 0 and pass.remaining().size - room == excess
     decreases room
 
-    if room == 0 { return (true, pass.examined()) }
+    if room == 0 {
+      return SizeCheck { would_outgrow: true, examined: pass.examined() }
+    }
+
     room -= 1
   }
 
-  (false, pass.examined())
+  SizeCheck { would_outgrow: false, examined: pass.examined() }
 }
 
 // Where the gap has to be once these matches are replaced.
