@@ -23,7 +23,7 @@ import ./search/model {
 }
 import ./search/plan { Plan }
 import ./search/proofs/cursor
-import ./search/proofs/stretches { hops }
+import ./search/proofs/stretches { are_in_order, hops }
 import ./search/selection as selections { Scope }
 import ./search/span { Tally }
 import ./search/two_way { Search, are_prepared }

@@ -31,11 +31,13 @@ data SizeCheck { would_outgrow: Bool, examined: Int }
 
 // What the search of a stretch found.
 data Found {
-  // The first `count` of these are its separate matches, counting from its start.
-  offsets: [Int; stretch_matches] = [0; stretch_matches],
+  // The first `count` of these are its separate matches.
+  positions: [Int; stretch_matches] = [0; stretch_matches],
   count: Int = 0,
   examined: Int = 0,
-}
+} where 0 <= count <= stretch_matches
+
+spec fn Found.matches(self) -> [Int] { @positions[..@count] }
 
 // Replaces the separate matches that a forward pass would yield, and leaves alone any that the
 // replacing creates. An empty pattern replaces nothing. If the buffer's size changes, the gap ends
@@ -64,14 +66,16 @@ pub fn Searcher.replace_all(
     and text.contents()[result.end..] == before[end..]
 
   scope = Scope(selection, text.size())
-  (size, original_size) = (@pattern.size, text.size())
+  size = @pattern.size
   proof if size > 0 { stretches.pass_is_hops(before, @pattern, selection, 0, none) }
   prove all == hops(before, @pattern, start, end)
 
-  // The positions here are the original ones. What's yet to be replaced has moved as far as the
-  // buffer's end has.
-  var from: Int = scope.start, count = 0, examined = 0, found = Found {}
-  while 0 < size <= scope.end - from {
+  // `rest` is the part of the selection that's yet to be searched, where it lies now. Only the
+  // proof needs to know where that began in the original contents.
+  var rest = Selection(scope.start, scope.end), count = 0, examined = 0, found = Found {}
+  spec var from = start
+  while 0 < size <= rest.end - rest.start {
+    invariant rest.start - from == rest.end - end == text.size() - before.size
     invariant 0 <= count <= all.size and all[count..] == hops(before, @pattern, from, end)
     invariant start <= from <= end and end_of(all[..count], size) <= from
     invariant text.contents() == spliced(before, all[..count], size, replacement)
@@ -79,34 +83,31 @@ pub fn Searcher.replace_all(
     invariant 0 <= examined <= 6 * if 0 < size <= end - from { from - start } else { end - start }
     decreases end - from
 
-    stop = min(from + stretch_matches * size, scope.end)
-    moved = text.size() - original_size
-    proof stretches.next_stretch(before, text.contents(), moved, @pattern, from, stop, end)
-    @find_separate(text, Selection(from + moved, stop + moved), edit found)
-    prove count + found.count <= all.size
-      and every i in 0..found.count { all[count + i] == from + found.offsets[i] }
+    stop = min(rest.start + stretch_matches * size, rest.end)
+    spec moved = text.size() - before.size
+    proof stretches.next_stretch(before, text.contents(), moved, @pattern, from, stop - moved, end)
+    @find_separate(text, Selection(rest.start, stop), edit found)
+    last_end = if found.count == 0 { rest.start } else { found.positions[found.count - 1] + size }
+    resume = max(last_end, stop - size + 1)
+    spec from = resume - moved
 
-    for i in 0..found.count {
-      invariant text.contents() == spliced(before, all[..count + i], size, replacement)
-      invariant has_gap_after(text, old text, all[..count + i], size, replacement)
-
-      proof stretches.next_match(before, text.contents(), all, count + i, size, replacement)
-      replace_one(
-        edit text,
-        from + found.offsets[i] + text.size() - original_size,
-        size,
-        replacement,
-      )
-    }
-
-    last_end = if found.count == 0 { from } else { from + found.offsets[found.count - 1] + size }
-    from = max(last_end, stop - size + 1)
+    proof stretches.next_matches(
+      before,
+      text.contents(),
+      all,
+      count,
+      found.matches(),
+      size,
+      replacement,
+    )
+    growth = replace_found(edit text, found, size, replacement)
+    rest = Selection(resume + growth, rest.end + growth)
     count += found.count
     examined += found.examined
   }
 
   proof stretches.rest_is_kept(before, all, size, replacement, start, end)
-  Replaced { count, end: scope.end + text.size() - original_size, examined }
+  Replaced { count, end: rest.end, examined }
 }
 
 // Does what `replace_all` does, unless that would leave the whole buffer's contents both longer
@@ -209,8 +210,7 @@ fn Searcher.find_separate(self, text: GapBuffer, stretch: Selection, edit found:
   proved require stretch.end - stretch.start <= stretch_matches * @pattern.size
   claim never allocates
   spec all = hops(text.contents(), @pattern, stretch.start, stretch.end)
-  claim found.count == all.size <= stretch_matches
-  claim every i in 0..all.size { stretch.start + found.offsets[i] == all[i] }
+  claim found.matches() == all
   claim 0 <= found.examined <= 5 * (stretch.end - stretch.start)
 
   proof stretches.pass_is_hops(text.contents(), @pattern, stretch, 0, none)
@@ -221,15 +221,39 @@ fn Searcher.find_separate(self, text: GapBuffer, stretch: Selection, edit found:
     invariant 0 <= found.count <= all.size and pass.remaining() == all[found.count..]
 
     // What the pass has yielded so far is in the array.
-    invariant every i in 0..found.count { stretch.start + found.offsets[i] == all[i] }
+    invariant every i in 0..found.count { found.positions[i] == all[i] }
     decreases all.size - found.count
 
     at = pass.next() else break
-    found.offsets[found.count] = at - stretch.start
+    found.positions[found.count] = at
     found.count += 1
   }
 
   found.examined = pass.examined()
+}
+
+// Replaces a stretch's matches, and returns how much longer that made the contents.
+fn replace_found(edit text: GapBuffer, found: Found, size: Size, replacement: [u8]) -> Int {
+  spec before = (old text).contents()
+  spec all = found.matches()
+  proved require size > 0 and are_in_order(found.matches(), size, 0, text.size())
+  claim text.contents() == spliced(before, all, size, replacement)
+  claim has_gap_after(text, old text, all, size, replacement)
+  claim result == text.size() - before.size
+
+  // Each match has moved by as much as replacing the earlier ones has grown the contents.
+  var growth = 0
+  for i in 0..found.count {
+    invariant text.contents() == spliced(before, all[..i], size, replacement)
+    invariant has_gap_after(text, old text, all[..i], size, replacement)
+    invariant growth == text.size() - before.size
+
+    proof stretches.next_match(before, text.contents(), all, i, size, replacement)
+    replace_one(edit text, found.positions[i] + growth, size, replacement)
+    growth += replacement.size - size
+  }
+
+  growth
 }
 
 // After the first of these, the gap only ever moves over the bytes between two matches.

@@ -100,6 +100,39 @@ pub proof fn next_match(
   claim rewritten(text, done, size, replacement).size == at + replacement.size
 }
 
+// The same holds of the next few, which are `found` in the edited text.
+pub proof fn next_matches(
+  text: [u8],
+  edited: [u8],
+  matches: [Int],
+  count: Int,
+  found: [Int],
+  size: Int,
+  replacement: [u8],
+) {
+  require size > 0, 0 <= count <= matches.size - found.size
+  require are_in_order(matches, size, 0, text.size), are_in_order(found, size, 0, edited.size)
+  require edited == spliced(text, matches[..count], size, replacement)
+  require every i in 0..found.size { found[i] == matches[count + i] + edited.size - text.size }
+
+  spec done = matches[..count + found.size]
+
+  decreases found.size
+
+  claim spliced(edited, found, size, replacement) == spliced(text, done, size, replacement)
+  claim found.size == 0
+    or rewritten(edited, found, size, replacement).size
+      == rewritten(text, done, size, replacement).size
+
+  if found.size > 0 {
+    last = found.size - 1
+    next_matches(text, edited, matches, count, found[..last], size, replacement)
+    spec so_far = spliced(edited, found[..last], size, replacement)
+    next_match(edited, so_far, found, last, size, replacement)
+    next_match(text, so_far, matches, count + last, size, replacement)
+  }
+}
+
 // Splicing leaves alone what comes before and after a range that holds all of the matches.
 pub proof fn rest_is_kept(
   text: [u8],
