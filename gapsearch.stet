@@ -95,7 +95,7 @@ pub fn Searcher.find_next(
     search.examined() <= 5 * selected_size(bytes, selection)
   }
 
-  proof cursor.first_from(bytes, @pattern, from, selection)
+  proof cursor.all_from(bytes, @pattern, from, selection)
   proof cursor.all_wrapped_from(bytes, @pattern, from, selection, 0)
   @search_from(text, from, selection, wrap).first()
 }
@@ -136,7 +136,7 @@ pub fn Searcher.find_previous(
     search.examined() <= 5 * selected_size(bytes, selection)
   }
 
-  proof cursor.first_before(bytes, @pattern, before, selection)
+  proof cursor.all_before(bytes, @pattern, before, selection)
   proof cursor.all_wrapped_before(bytes, @pattern, before, selection, bytes.size + 1)
   @search_before(text, before, selection, wrap).first()
 }

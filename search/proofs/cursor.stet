@@ -138,40 +138,8 @@ pub proof fn backward_wrap(
   }
 }
 
-// The two lists begin with the nearest match, if there is one.
-pub proof fn first_from(text: [u8], pattern: [u8], from: Int, selection: Selection?) {
-  spec first = selected(matches_from(text, pattern, from), pattern.size, selection).first()
-
-  decreases text.size + 1 - from
-
-  claim if first is some(at) {
-    at >= from and is_selected_match(text, pattern, selection, at)
-  }
-
-  claim every at in from..(first else text.size + 1) {
-    not is_selected_match(text, pattern, selection, at)
-  }
-
-  if from + pattern.size <= text.size { first_from(text, pattern, from + 1, selection) }
-}
-
-pub proof fn first_before(text: [u8], pattern: [u8], before: Int, selection: Selection?) {
-  spec first = selected(matches_before(text, pattern, before), pattern.size, selection).first()
-
-  decreases before
-
-  claim if first is some(at) {
-    at < before and is_selected_match(text, pattern, selection, at)
-  }
-
-  claim every at in (first else -1) + 1..before {
-    not is_selected_match(text, pattern, selection, at)
-  }
-
-  if before > 0 { first_before(text, pattern, before - 1, selection) }
-}
-
-// They have each match on their side of the cursor, in order, and nothing else.
+// The byte-by-byte search lists each match on its side of the cursor, and nothing else. They're in
+// order, so the first is the nearest.
 pub proof fn all_from(text: [u8], pattern: [u8], from: Int, selection: Selection?) {
   spec found = selected(matches_from(text, pattern, from), pattern.size, selection)
 
@@ -184,6 +152,7 @@ pub proof fn all_from(text: [u8], pattern: [u8], from: Int, selection: Selection
 
   claim every i in 1..found.size { found[i - 1] < found[i] }
   claim has_no_repeat(found)
+  claim every at in found { found[0] <= at }
 
   if from + pattern.size <= text.size { all_from(text, pattern, from + 1, selection) }
 }
@@ -200,6 +169,7 @@ pub proof fn all_before(text: [u8], pattern: [u8], before: Int, selection: Selec
 
   claim every i in 1..found.size { found[i - 1] > found[i] }
   claim has_no_repeat(found)
+  claim every at in found { found[0] >= at }
 
   if before > 0 { all_before(text, pattern, before - 1, selection) }
 }
