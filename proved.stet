@@ -115,64 +115,11 @@ pub proof fn none_is_final(
   }
 }
 
-// Separate matches are real ones, come in order and never share a byte. A match is only left out if
-// it overlaps one that came before it.
-pub fn separate_forward(
-  text: GapBuffer,
-  searcher: Searcher,
-  from: Int,
-  selection: Selection?,
-) -> List<Int> {
-  spec bytes = text.contents()
-  spec pattern = searcher.pattern
-  claim terminates
-  claim every at in result {
-    at >= from and is_selected_match(bytes, pattern, selection, at)
-  }
-
-  claim every i in 1..result.size { result[i - 1] + max(pattern.size, 1) <= result[i] }
-  claim every at: Int {
-    if at >= from and is_selected_match(bytes, pattern, selection, at) {
-      result.any(kept => separate.covers(:forward, kept, at, pattern.size))
-    }
-  }
-
-  spec all = selected(matches_from(bytes, pattern, from), pattern.size, selection)
-  proof cursor.all_from(bytes, pattern, from, selection)
-  proof separate.are_nearest(:forward, all, pattern.size, none)
-  searcher.matches(text, from, selection).separate().list()
-}
-
-pub fn separate_backward(
-  text: GapBuffer,
-  searcher: Searcher,
-  before: Int,
-  selection: Selection?,
-) -> List<Int> {
-  spec bytes = text.contents()
-  spec pattern = searcher.pattern
-  claim terminates
-  claim every at in result {
-    at < before and is_selected_match(bytes, pattern, selection, at)
-  }
-
-  claim every i in 1..result.size { result[i] + max(pattern.size, 1) <= result[i - 1] }
-  claim every at: Int {
-    if at < before and is_selected_match(bytes, pattern, selection, at) {
-      result.any(kept => separate.covers(:backward, kept, at, pattern.size))
-    }
-  }
-
-  spec all = selected(matches_before(bytes, pattern, before), pattern.size, selection)
-  proof cursor.all_before(bytes, pattern, before, selection)
-  proof separate.are_nearest(:backward, all, pattern.size, none)
-  searcher.matches_backward(text, before, selection).separate().list()
-}
-
-// However many matches a pass yields before it's asked for separate ones, none of those shares a
-// byte with any earlier match, and a match is only left out if it overlaps one that was yielded.
-// This returns what was yielded before the asking, and what was yielded after it.
-pub fn separate_partway(
+// A pass takes `steps` matches, which may be none, and is then asked for separate ones. Those are
+// real matches, come in order and share no byte with each other or with any that was taken. A match
+// is only left out if it overlaps one that was yielded. This returns the taken and the separate
+// ones.
+pub fn all_separate(
   text: GapBuffer,
   searcher: Searcher,
   direction: Direction,
@@ -182,7 +129,14 @@ pub fn separate_partway(
 ) -> (List<Int>, List<Int>) {
   spec bytes = text.contents()
   spec size = searcher.pattern.size
+  spec all = if direction is :forward {
+    selected(matches_from(bytes, searcher.pattern, place), size, selection)
+  } else {
+    selected(matches_before(bytes, searcher.pattern, place), size, selection)
+  }
+
   claim terminates
+  claim result.0 == all[..min(max(steps, 0), all.size)]
   claim every at in result.1 {
     (at >= place) == (direction is :forward)
       and is_selected_match(bytes, searcher.pattern, selection, at)
@@ -210,13 +164,12 @@ pub fn separate_partway(
     searcher.matches_backward(text, place, selection)
   }
 
-  spec all = pass.remaining()
   proof cursor.all_from(bytes, searcher.pattern, place, selection)
   proof cursor.all_before(bytes, searcher.pattern, place, selection)
   var taken = List<Int>()
-  for _ in 0..steps {
+  for step in 0..steps {
     // What has been taken is the start of the whole pass.
-    invariant taken + pass.remaining() == all
+    invariant taken + pass.remaining() == all and taken.size == min(step, all.size)
     invariant pass.last_yielded() == taken.last() or pass.remaining() == []
 
     if pass.next() is some(at) { taken.push(at) }
