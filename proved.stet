@@ -1,54 +1,40 @@
 // Rules about many calls, such as a whole pass. Nothing calls these functions. They use the package
 // as a program would, so that their claims can be proved of it.
 
-import ./gapsearch { GapBuffer, Searcher, Selection }
+import ./gapsearch { GapBuffer, Matches, Searcher, Selection, WrappingMatches }
 import ./search/direction { Direction }
 import ./search/model {
   has_no_repeat, is_selected_match, is_sooner_before, is_sooner_from, matches_before, matches_from,
   selected, selected_size, wrapped_before, wrapped_from,
 }
-import ./search/proofs/cursor
-import ./search/proofs/separate
+import ./search/proofs/cursor as cursors
+import ./search/proofs/separate { covers, distance }
 import ./search/reader { Reader }
 import ./search/span { Span }
 import ./search/two_way { Search }
 
-// A loop over `matches` meets every selected match from the cursor on, once each, in order, and
+// A loop over a pass meets every selected match from the cursor on, once each, in order, and
 // nothing else.
-pub fn all_forward(
+pub fn all_matches(
   text: GapBuffer,
   take pattern: List<u8>,
-  from: Int,
+  direction: Direction,
+  cursor: Int,
   selection: Selection?,
 ) -> List<Int> {
+  spec bytes = text.contents()
   claim terminates
   claim every at: Int {
-    result.has(at) == (at >= from and is_selected_match(text.contents(), pattern, selection, at))
+    result.has(at)
+      == (is_ahead(direction, cursor, at) and is_selected_match(bytes, pattern, selection, at))
   }
 
-  claim every i in 1..result.size { result[i - 1] < result[i] }
+  claim every i in 1..result.size { distance(direction, result[i - 1], result[i]) > 0 }
 
-  proof cursor.all_from(text.contents(), pattern, from, selection)
+  proof cursors.all_from(bytes, pattern, cursor, selection)
+  proof cursors.all_before(bytes, pattern, cursor, selection)
   searcher = Searcher(pattern)
-  searcher.matches(text, from, selection).list()
-}
-
-pub fn all_backward(
-  text: GapBuffer,
-  take pattern: List<u8>,
-  before: Int,
-  selection: Selection?,
-) -> List<Int> {
-  claim terminates
-  claim every at: Int {
-    result.has(at) == (at < before and is_selected_match(text.contents(), pattern, selection, at))
-  }
-
-  claim every i in 1..result.size { result[i - 1] > result[i] }
-
-  proof cursor.all_before(text.contents(), pattern, before, selection)
-  searcher = Searcher(pattern)
-  searcher.matches_backward(text, before, selection).list()
+  start_pass(text, searcher, direction, cursor, selection).list()
 }
 
 // Wherever the cursor is, a wrapping pass yields each match once, and then stops. They come in the
@@ -56,62 +42,47 @@ pub fn all_backward(
 pub fn all_wrapping(
   text: GapBuffer,
   searcher: Searcher,
-  from: Int,
+  direction: Direction,
+  cursor: Int,
   selection: Selection?,
 ) -> List<Int> {
   spec bytes = text.contents()
+  spec pattern = searcher.pattern
   claim terminates
   claim every at: Int {
-    result.has(at) == is_selected_match(bytes, searcher.pattern, selection, at)
+    result.has(at) == is_selected_match(bytes, pattern, selection, at)
   }
 
   claim has_no_repeat(result)
-  claim every i in 1..result.size { is_sooner_from(from, result[i - 1], result[i]) }
+  claim every i in 1..result.size { is_sooner(direction, cursor, result[i - 1], result[i]) }
 
-  proof cursor.all_from(bytes, searcher.pattern, from, selection)
-  proof cursor.all_wrapped_from(bytes, searcher.pattern, from, selection, 0)
-  spec ahead =
-    selected(matches_from(bytes, searcher.pattern, from), searcher.pattern.size, selection)
-  proof cursor.joined(ahead, wrapped_from(bytes, searcher.pattern, from, selection))
-  searcher.wrapping_matches(text, from, selection).list()
-}
-
-pub fn all_wrapping_backward(
-  text: GapBuffer,
-  searcher: Searcher,
-  before: Int,
-  selection: Selection?,
-) -> List<Int> {
-  spec bytes = text.contents()
-  claim terminates
-  claim every at: Int {
-    result.has(at) == is_selected_match(bytes, searcher.pattern, selection, at)
+  spec ahead = matches_ahead(bytes, pattern, direction, cursor, selection)
+  proof if direction is :forward {
+    cursors.all_from(bytes, pattern, cursor, selection)
+    cursors.all_wrapped_from(bytes, pattern, cursor, selection, 0)
+    cursors.joined(ahead, wrapped_from(bytes, pattern, cursor, selection))
+  } else {
+    cursors.all_before(bytes, pattern, cursor, selection)
+    cursors.all_wrapped_before(bytes, pattern, cursor, selection, bytes.size + 1)
+    cursors.joined(ahead, wrapped_before(bytes, pattern, cursor, selection))
   }
 
-  claim has_no_repeat(result)
-  claim every i in 1..result.size { is_sooner_before(before, result[i - 1], result[i]) }
-
-  proof cursor.all_before(bytes, searcher.pattern, before, selection)
-  proof cursor.all_wrapped_before(bytes, searcher.pattern, before, selection, bytes.size + 1)
-  spec ahead =
-    selected(matches_before(bytes, searcher.pattern, before), searcher.pattern.size, selection)
-  proof cursor.joined(ahead, wrapped_before(bytes, searcher.pattern, before, selection))
-  searcher.wrapping_matches_backward(text, before, selection).list()
+  start_wrapping_pass(text, searcher, direction, cursor, selection).list()
 }
 
 // If a wrapping find says "none", no find gives a match, from any cursor and in either direction.
 pub proof fn none_is_final(
   text: GapBuffer,
   searcher: Searcher,
+  direction: Direction,
+  cursor: Int,
   selection: Selection?,
-  place: Int,
-  other: Int,
+  other_direction: Direction,
+  other_cursor: Int,
   wrap: Bool,
 ) {
-  claim if searcher.find_next(text, place, selection, wrap: true) is none
-      or searcher.find_previous(text, place, selection, wrap: true) is none {
-    searcher.find_next(text, other, selection, wrap) is none
-      and searcher.find_previous(text, other, selection, wrap) is none
+  claim if find(text, searcher, direction, cursor, selection, wrap: true) is none {
+    find(text, searcher, other_direction, other_cursor, selection, wrap) is none
   }
 }
 
@@ -123,54 +94,44 @@ pub fn all_separate(
   text: GapBuffer,
   searcher: Searcher,
   direction: Direction,
-  place: Int,
+  cursor: Int,
   selection: Selection?,
   steps: Int,
 ) -> (List<Int>, List<Int>) {
   spec bytes = text.contents()
   spec size = searcher.pattern.size
-  spec all = if direction is :forward {
-    selected(matches_from(bytes, searcher.pattern, place), size, selection)
-  } else {
-    selected(matches_before(bytes, searcher.pattern, place), size, selection)
-  }
-
+  spec all = matches_ahead(bytes, searcher.pattern, direction, cursor, selection)
   claim terminates
   claim result.0 == all[..min(max(steps, 0), all.size)]
   claim every at in result.1 {
-    (at >= place) == (direction is :forward)
-      and is_selected_match(bytes, searcher.pattern, selection, at)
+    is_ahead(direction, cursor, at) and is_selected_match(bytes, searcher.pattern, selection, at)
   }
 
   claim every at in result.1 {
-    every earlier in result.0 { separate.distance(direction, earlier, at) >= max(size, 1) }
+    every earlier in result.0 { distance(direction, earlier, at) >= max(size, 1) }
   }
 
   claim every i in 1..result.1.size {
-    separate.distance(direction, result.1[i - 1], result.1[i]) >= max(size, 1)
+    distance(direction, result.1[i - 1], result.1[i]) >= max(size, 1)
   }
 
   claim every at: Int {
-    if (at >= place) == (direction is :forward)
+    if is_ahead(direction, cursor, at)
         and is_selected_match(bytes, searcher.pattern, selection, at) {
-      result.0.any(kept => separate.covers(direction, kept, at, size))
-        or result.1.any(kept => separate.covers(direction, kept, at, size))
+      result.0.any(other => covers(direction, other, at, size))
+        or result.1.any(other => covers(direction, other, at, size))
     }
   }
 
-  var pass = if direction is :forward {
-    searcher.matches(text, place, selection)
-  } else {
-    searcher.matches_backward(text, place, selection)
-  }
-
-  proof cursor.all_from(bytes, searcher.pattern, place, selection)
-  proof cursor.all_before(bytes, searcher.pattern, place, selection)
+  var pass = start_pass(text, searcher, direction, cursor, selection)
+  proof cursors.all_from(bytes, searcher.pattern, cursor, selection)
+  proof cursors.all_before(bytes, searcher.pattern, cursor, selection)
   var taken = List<Int>()
   for step in 0..steps {
     // What has been taken is the start of the whole pass.
     invariant taken + pass.remaining() == all and taken.size == min(step, all.size)
     invariant pass.last_yielded() == taken.last() or pass.remaining() == []
+    invariant pass.pattern_size() == size
 
     if pass.next() is some(at) { taken.push(at) }
   }
@@ -181,9 +142,9 @@ pub fn all_separate(
 
 // No contents can make a pass crawl, in either direction, wherever it starts or stops.
 pub fn examined_after(
-  searcher: Searcher,
   text: GapBuffer,
-  is_forward: Bool,
+  searcher: Searcher,
+  direction: Direction,
   cursor: Int,
   selection: Selection?,
   steps: Int,
@@ -191,12 +152,7 @@ pub fn examined_after(
 ) -> Int {
   claim result <= 5 * selected_size(text.contents(), selection)
 
-  var found = if is_forward {
-    searcher.matches(text, cursor, selection)
-  } else {
-    searcher.matches_backward(text, cursor, selection)
-  }
-
+  var found = start_pass(text, searcher, direction, cursor, selection)
   for _ in 0..steps { _ = found.next() }
   more_steps = separate_steps else return found.examined()
 
@@ -207,21 +163,16 @@ pub fn examined_after(
 
 // A pass that wraps has the same limit, for both of its parts together.
 pub fn examined_after_wrapping(
-  searcher: Searcher,
   text: GapBuffer,
-  is_forward: Bool,
+  searcher: Searcher,
+  direction: Direction,
   cursor: Int,
   selection: Selection?,
   steps: Int,
 ) -> Int {
   claim result <= 5 * selected_size(text.contents(), selection)
 
-  var found = if is_forward {
-    searcher.wrapping_matches(text, cursor, selection)
-  } else {
-    searcher.wrapping_matches_backward(text, cursor, selection)
-  }
-
+  var found = start_wrapping_pass(text, searcher, direction, cursor, selection)
   for _ in 0..steps { _ = found.next() }
   found.examined()
 }
@@ -230,8 +181,8 @@ pub fn examined_after_wrapping(
 // reads those in the one method whose reads are proved to stay within the limit. A new method that
 // gives out a buffer's bytes needs a line here too.
 pub fn search_every_way(
-  searcher: Searcher,
   edit text: GapBuffer,
+  searcher: Searcher,
   cursor: Int,
   selection: Selection?,
   wrap: Bool,
@@ -251,4 +202,76 @@ pub fn search_every_way(
   _ = searcher.wrapping_matches_backward(text, cursor, selection).count()
   _ = searcher.replace_all(edit text, "x", selection)
   _ = searcher.try_replace_all(edit text, "xy", 100, selection)
+}
+
+// The package has a call for each direction. These choose one, so that a rule is stated just once.
+fn find(
+  text: GapBuffer,
+  searcher: Searcher,
+  direction: Direction,
+  cursor: Int,
+  selection: Selection?,
+  wrap: Bool,
+) -> Int? {
+  match direction {
+    :forward => searcher.find_next(text, cursor, selection, wrap)
+    :backward => searcher.find_previous(text, cursor, selection, wrap)
+  }
+}
+
+fn start_pass(
+  text: GapBuffer,
+  searcher: Searcher,
+  direction: Direction,
+  cursor: Int,
+  selection: Selection?,
+) -> Matches {
+  spec bytes = text.contents()
+  claim result.remaining() == matches_ahead(bytes, searcher.pattern, direction, cursor, selection)
+  claim result.pattern_size() == searcher.pattern.size and result.last_yielded() is none
+
+  match direction {
+    :forward => searcher.matches(text, cursor, selection)
+    :backward => searcher.matches_backward(text, cursor, selection)
+  }
+}
+
+fn start_wrapping_pass(
+  text: GapBuffer,
+  searcher: Searcher,
+  direction: Direction,
+  cursor: Int,
+  selection: Selection?,
+) -> WrappingMatches {
+  match direction {
+    :forward => searcher.wrapping_matches(text, cursor, selection)
+    :backward => searcher.wrapping_matches_backward(text, cursor, selection)
+  }
+}
+
+// What the byte-by-byte search finds from the cursor on, without wrapping.
+spec fn matches_ahead(
+  text: [u8],
+  pattern: [u8],
+  direction: Direction,
+  cursor: Int,
+  selection: Selection?,
+) -> [Int] {
+  match direction {
+    :forward => selected(matches_from(text, pattern, cursor), pattern.size, selection)
+    :backward => selected(matches_before(text, pattern, cursor), pattern.size, selection)
+  }
+}
+
+// A search comes to this position without wrapping.
+spec fn is_ahead(direction: Direction, cursor: Int, at: Int) -> Bool {
+  if direction is :forward { at >= cursor } else { at < cursor }
+}
+
+// A search that wraps comes to one position before another.
+spec fn is_sooner(direction: Direction, cursor: Int, at: Int, other: Int) -> Bool {
+  match direction {
+    :forward => is_sooner_from(cursor, at, other)
+    :backward => is_sooner_before(cursor, at, other)
+  }
 }
