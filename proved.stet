@@ -140,41 +140,37 @@ pub fn all_separate(
   (taken, pass.separate().list())
 }
 
-// No contents can make a pass crawl, in either direction, wherever it starts or stops.
+// `separate_after` takes this many matches before it asks for separate ones.
+pub type PassKind = plain | separate_after(Int) | wrapping
+
+// No contents can make any kind of pass crawl, wherever it starts or stops. One that wraps has the
+// same limit for both of its parts together.
 pub fn examined_after(
   text: GapBuffer,
   searcher: Searcher,
   direction: Direction,
   cursor: Int,
   selection: Selection?,
+  kind: PassKind,
   steps: Int,
-  separate_steps: Int?,
 ) -> Int {
   claim result <= 5 * selected_size(text.contents(), selection)
 
-  var found = start_pass(text, searcher, direction, cursor, selection)
-  for _ in 0..steps { _ = found.next() }
-  more_steps = separate_steps else return found.examined()
-
-  var apart = found.separate()
-  for _ in 0..more_steps { _ = apart.next() }
-  apart.examined()
+  match kind {
+    :plain => advanced(start_pass(text, searcher, direction, cursor, selection), steps).examined()
+    :separate_after(taken) => {
+      pass = advanced(start_pass(text, searcher, direction, cursor, selection), taken)
+      advanced(pass.separate(), steps).examined()
+    }
+    :wrapping => {
+      advanced(start_wrapping_pass(text, searcher, direction, cursor, selection), steps).examined()
+    }
+  }
 }
 
-// A pass that wraps has the same limit, for both of its parts together.
-pub fn examined_after_wrapping(
-  text: GapBuffer,
-  searcher: Searcher,
-  direction: Direction,
-  cursor: Int,
-  selection: Selection?,
-  steps: Int,
-) -> Int {
-  claim result <= 5 * selected_size(text.contents(), selection)
-
-  var found = start_wrapping_pass(text, searcher, direction, cursor, selection)
-  for _ in 0..steps { _ = found.next() }
-  found.examined()
+fn advanced<Pass: Iterator of Int>(take pass: Pass, steps: Int) -> Pass {
+  for _ in 0..steps { _ = pass.next() }
+  pass
 }
 
 // No kind of search goes around the count. Each only gets the buffer's bytes as spans, and only
@@ -229,6 +225,7 @@ fn start_pass(
   spec bytes = text.contents()
   claim result.remaining() == matches_ahead(bytes, searcher.pattern, direction, cursor, selection)
   claim result.pattern_size() == searcher.pattern.size and result.last_yielded() is none
+  claim result.text_size() == selected_size(bytes, selection)
 
   match direction {
     :forward => searcher.matches(text, cursor, selection)
@@ -243,6 +240,8 @@ fn start_wrapping_pass(
   cursor: Int,
   selection: Selection?,
 ) -> WrappingMatches {
+  claim result.text_size() == selected_size(text.contents(), selection)
+
   match direction {
     :forward => searcher.wrapping_matches(text, cursor, selection)
     :backward => searcher.wrapping_matches_backward(text, cursor, selection)
