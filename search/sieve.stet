@@ -102,7 +102,6 @@ inline fn pick_probes(slots: Slots) -> [Probe; 2] {
   first = slots[0]
   if first.offsets == 0 { return [Probe { offset: 0, value: 0 }; 2] }
   second = if slots[1].offsets == 0 { first } else { slots[1] }
-  prove has_bit(first.offsets, first.offsets.trailing_zeros())
   prove has_bit(second.offsets, second.offsets.bit_width() - 1)
   [
     Probe { offset: first.offsets.trailing_zeros(), value: first.value },

@@ -79,7 +79,6 @@ pub inline fn Sifted.pop_block(edit self) -> (Size, u64) {
   }
 
   block = @blocks.trailing_zeros()
-  prove has_bit32(@blocks, block) and every other in 0..block { not has_bit32(@blocks, other) }
   prove every other in 0..max_blocks {
     has_bit32(@blocks & (@blocks - 1), other) == (other > block and has_bit32(@blocks, other))
   }

@@ -379,7 +379,6 @@ inline fn Search.notice_run(edit self, bits: u64) {
   if @plan.cycle is none or (bits.count_ones() + 1) * @plan.shift <= block_size { return }
   spec (text, pattern) = (@seen_text(), @seen_pattern())
   proof moves.after_right_part(text, @plan, last)
-  proof pass_over(text, pattern, last + 1, @window)
   proof pass_over(text, pattern, last + 1, last + @plan.shift)
   @window += @plan.shift - 1 - bits.leading_zeros()
   @known = @plan.overlap

@@ -105,11 +105,6 @@ inline fn insert_by_rank(edit slots: Slots, used: Int, slot: Slot) -> Int {
 
   var place = used
   while place > 0 and slots[place - 1].rank > slot.rank {
-    invariant 0 <= place <= used
-    invariant every i in 0..max_values {
-      slots[i] == (old slots)[if i <= place { i } else { i - 1 }]
-    }
-
     if place < max_values { slots[place] = slots[place - 1] }
     place -= 1
   }

@@ -129,6 +129,8 @@ pub proof fn next_matches(
     next_matches(text, edited, matches, count, found[..last], size, replacement)
     spec so_far = spliced(edited, found[..last], size, replacement)
     next_match(edited, so_far, found, last, size, replacement)
+
+    // The last match is at that same place if it's counted from the original text.
     next_match(text, so_far, matches, count + last, size, replacement)
   }
 }

@@ -166,6 +166,7 @@ proof fn loses_to_rival(
       twin_loses(bytes, order, other - last + start, other, start, rival - other, bytes.size)
     }
 
+    // It loses to `start`, which in turn loses to the rival.
     loses_to_both(bytes, order, other, start, rival, bytes.size)
   }
 }
